@@ -1,5 +1,6 @@
 // The cracks on one mug, as short straight pieces on a cylinder. All coordinates are whole numbers,
 // so whether two pieces meet has an exact answer. Ten units make one pixel of cloth.
+import ./palette { Color }
 
 pub const girth = 4000  // Every mug is this far round.
 pub const max_height = 4000
@@ -84,11 +85,13 @@ fn cells_near(piece: Piece) -> [Int; 9] {
 pub type Crackle {
   pub readonly pieces: List<Piece>,  // Oldest first.
   cells: List<List<Size>>,           // For each cell, the positions of the pieces that start in it.
+  dyes: List<Color>,                 // The colors of the oldest pieces. The rest haven't been dyed.
 }
   // No crack runs into an older one.
   claim every young in 0..@pieces.size {
     every older in 0..young { not runs_into(@pieces[young], @pieces[older]) }
   }
+  claim @dyes.size <= @pieces.size
   claim @cells.size == rows * columns
   claim every at, piece in @pieces { @cells[cell_of(piece)].has(at) }
   claim every cell in @cells {
@@ -98,7 +101,7 @@ pub type Crackle {
 pub fn Crackle.new() -> Crackle {
   claim result.pieces.is_empty()
 
-  Crackle { pieces: [], cells: List.filled(rows * columns, List<Size>()) }
+  Crackle { pieces: [], cells: List.filled(rows * columns, List<Size>()), dyes: [] }
 }
 
 pub fn Crackle.blocks(self, piece: Piece) -> Bool {
@@ -112,10 +115,26 @@ pub fn Crackle.add(edit self, piece: Piece) -> Bool {
   claim result == every older in old @pieces { not runs_into(piece, older) }
   claim @pieces == if result { old @pieces + [piece] } else { old @pieces }
 
+  // A new crack is bare, whatever was rubbed in before it, and the others keep their dye.
+  claim @dye(old @pieces.size) is none
+  claim every at in 0..old @pieces.size { @dye(at) == (old self).dye(at) }
+
   if @blocks(piece) { return false }
   @cells[cell_of(piece)].push(@pieces.size)
   @pieces.push(piece)
   true
+}
+
+// The color of the piece at this position, or none if it's bare.
+pub fn Crackle.dye(self, at: Size) -> Color? { @dyes.get(at) }
+
+pub fn Crackle.rub(edit self, color: Color) {
+  claim @pieces == old @pieces
+
+  // Every bare crack takes the color, and every other keeps the one that it has.
+  claim every at in 0..@pieces.size { @dye(at) == ((old self).dye(at) else color) }
+
+  @dyes.grow_to(@pieces.size, color)
 }
 
 // The rule without the arithmetic of `runs_into`. Take any fraction of the way along young, past

@@ -55,3 +55,15 @@ test "a piece is refused just when it shares a point with an older one" (scratch
     if is_free { kept.push(scratch) }
   }
 }
+
+test "dye colors only the bare cracks that exist so far" {
+  var crackle = Crackle()
+  crackle.rub(:cream)
+  expect crackle.add(upright)
+  crackle.rub(:indigo)
+  expect crackle.add(Piece { ..upright, x: 200 })
+  crackle.rub(:crimson)
+  crackle.rub(:marigold)
+  expect crackle.add(Piece { ..upright, x: 300 })
+  expect crackle.dye(0) == :indigo and crackle.dye(1) == :crimson and crackle.dye(2) is none
+}
