@@ -1,0 +1,80 @@
+// Moves the tip of a crack across a mug. Its route is worked out in floats, on a flat sheet that
+// repeats, and this is where that route is wrapped round the mug as pieces.
+import ./crackle { Crackle, Piece, Width, girth }
+import ./glaze { Height }
+import ./plane { Point, whole }
+
+// This is short enough that a step's ends are within max_stride after they're rounded.
+pub const step_length = 32.0
+
+// The piece between two places on the sheet, or none if they're the same place.
+fn piece_between(from: (Int, Int), to: (Int, Int), width: Width) -> Piece? {
+  claim (result is none) == (from == to)
+
+  // Wherever the seam falls, the piece begins and ends where the route does, so the next one joins.
+  claim if result is some(piece) {
+    piece.x == from.0.floor_mod(girth)
+      and piece.y == from.1
+      and (piece.x + piece.dx).floor_mod(girth) == to.0.floor_mod(girth)
+      and piece.y + piece.dy == to.1
+  }
+
+  if from == to { return none }
+  (dx, dy) = (to.0 - from.0, to.1 - from.1)
+  Piece { x: from.0.floor_mod(girth), y: from.1, dx, dy, width }
+}
+
+// A route that goes past the rim or the foot ends on it.
+fn on_mug(point: Point, height: Height) -> (Int, Int) {
+  (whole(point.x), whole(point.y).clamp(0, height))
+}
+
+pub fn is_on_mug(point: Point, height: Height) -> Bool { 0.0 <= point.y <= F64(height) }
+
+// Cracks a straight line, as far as the first older crack or the mug's edge. Returns whether it got
+// all the way.
+pub fn crack(edit crackle: Crackle, height: Height, from: Point, to: Point, width: Width) -> Bool {
+  angle = from.angle_to(to)
+  var at = from
+  while at != to {
+    next = if at.distance_to(to) <= step_length { to } else { at.moved(angle, step_length) }
+    step = piece_between(on_mug(at, height), on_mug(next, height), width)
+    if step is some(piece) and not crackle.add(piece) {
+      close_gap(edit crackle, piece)
+      return false
+    }
+
+    if not is_on_mug(next, height) { return false }
+    at = next
+  }
+
+  true
+}
+
+// Adds as much as fits of a piece that's blocked. The gap that's left is far too small to see.
+fn close_gap(edit crackle: Crackle, blocked: Piece) {
+  parts = max(blocked.dx.abs(), blocked.dy.abs())
+  for part in reverse 1..parts {
+    (dx, dy) = (blocked.dx * part / parts, blocked.dy * part / parts)
+    if crackle.add(Piece { ..blocked, dx, dy }) { return }
+  }
+}
+
+// Whether the point is clear of cracks, and so is a line through it, this far to each side.
+pub fn has_room(crackle: Crackle, height: Height, point: Point, angle: F64, room: F64) -> Bool {
+  // A crack that grew both ways from a point on an older one would cross it.
+  (x, y) = on_mug(point, height)
+  if crackle.blocks(Piece { x: (x - 1).floor_mod(girth), y, dx: 1, dy: 0 }) { return false }
+
+  steps = whole((room / step_length).ceil())
+  for step in 0..steps {
+    for way in [1.0, -1.0] {
+      from = point.moved(angle, way * room * F64(step) / F64(steps))
+      to = point.moved(angle, way * room * F64(step + 1) / F64(steps))
+      probe = piece_between(on_mug(from, height), on_mug(to, height), 1)
+      if probe is some(piece) and crackle.blocks(piece) { return false }
+    }
+  }
+
+  true
+}
