@@ -1,0 +1,47 @@
+import random
+import ./glaze { Coat }
+
+test "pieces that join are one line, which carries on from the other side of the seam" {
+  pieces = [
+    Piece { x: 3960, y: 10, dx: 30, dy: 5, width: 8 },
+    Piece { x: 3990, y: 15, dx: 30, dy: -5, width: 8 },
+    Piece { x: 20, y: 10, dx: 0, dy: 30, width: 8 },
+    Piece { x: 20, y: 40, dx: -3, dy: 30, width: 4 },
+  ]
+  expect draw_cracks(pieces, :crimson, :cream).text()
+    == `<g fill="none" stroke="#b8172f" stroke-opacity="1">`
+      + `<path stroke-width="8" d="M3960 10l30 5 30 -5M20 10l0 30"/>`
+      + `<path stroke-width="4" d="M20 40l-3 30"/></g>`
+}
+
+test "each generation of cracks has its own dye, with the oldest on top" {
+  var mug = Mug(:cream, 800, random.new(1))
+  mug.glaze.coats.push(Coat { motif: :spot, copies: 4 })
+  for dye in [Color.crimson, Color.marigold] {
+    expect mug.chill(30)
+    mug.rub(dye)
+  }
+
+  expect mug.chill(30)
+  [bare, second, first] = crack_layers(mug) else panic("expected three layers")
+  expect bare.drawing.text().contains(`stroke-opacity="0.35"`)
+  expect second.drawing.text().contains(Color.marigold.hex)
+  expect first.drawing.text().contains(Color.crimson.hex)
+}
+
+test "glaze that hangs over the seam is stamped in from beyond both ends of the cloth" {
+  var mug = Mug(:cream, 4000, random.new(1))
+  mug.glaze.coats.push(Coat { motif: :fan, tint: :indigo, size: 200 })  // From -4,400 to 8,400.
+  svg = draw(mug, 0, 2).into_text()
+  for turn in -2..=3 {
+    expect svg.count("<use href=\"#mug0-0\" x=\"{turn * girth}\"/>") == 1
+  }
+
+  expect svg.count("<use") == 6
+}
+
+test "clear glaze prints nothing by itself" {
+  var mug = Mug(:cream, 800, random.new(1))
+  mug.glaze.coats.push(Coat { motif: :spot })
+  expect not draw(mug, 0, 2).text().contains("<path")
+}
