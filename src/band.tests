@@ -18,11 +18,11 @@ test "each generation of cracks has its own dye, with the oldest on top" {
   var mug = Mug(:cream, 800, random.new(1))
   mug.glaze.coats.push(Coat { motif: :spot, copies: 4 })
   for dye in [Color.crimson, Color.marigold] {
-    expect mug.chill(30)
+    expect mug.strike(:shiver, 30)
     mug.rub(dye)
   }
 
-  expect mug.chill(30)
+  expect mug.strike(:shiver, 30)
   [bare, second, first] = crack_layers(mug) else panic("expected three layers")
   expect bare.drawing.text().contains(`stroke-opacity="0.35"`)
   expect second.drawing.text().contains(Color.marigold.hex)

@@ -1,8 +1,8 @@
 // One hot mug, and the way that its glaze cracks as it cools.
-import math { pi }
+import math { pi, tau }
 import random
 import ./crackle { Crackle, Width, girth }
-import ./glaze { Glaze, Height, Patch, Thickness }
+import ./glaze { Glaze, Height, Patch, Percent, Thickness }
 import ./palette { Color }
 import ./plane { Point, whole }
 import ./tip { step_length }
@@ -25,34 +25,33 @@ pub fn Mug.new(clay: Color, height: Height, rng: random.Rng) -> Mug {
 
 pub fn Mug.rub(edit self, dye: Color) { @crackle.rub(dye) }
 
-// What steers a crack.
-type Course = along_grain | across_grain
+// What hits a mug. Each blow but a shiver leaves a mark of its own.
+pub type Blow = shiver | draft | spoon(Aim) | handle
 
-// A crack tires by this much at each step, so it races through thick glaze and dies in thin.
-table drag(thickness: Thickness) -> F64 {
-  :thick => 1.0
-  :thin  => 16.0
-}
+// A place on the mug, measured like the center of a coat with one copy.
+pub data Aim { up: Percent = 50, turn: Percent = 0 }
 
 // Takes heat from the mug, which cracks until its shards are small enough for the new strain.
 // Returns whether any crack opened.
-pub fn Mug.chill(edit self, loss: Heat) -> Bool {
+pub fn Mug.strike(edit self, blow: Blow, loss: Heat) -> Bool {
   if @heat == 0 { return false }
 
   pieces_before = @crackle.pieces.size
   @heat = max(@heat - loss, 0)
   @crack_edges()
+  match blow {
+    :shiver => {}
+    :draft => @crack_streaks()
+    :spoon(aim) => @crack_web(aim)
+    :handle => @crack_plume()
+  }
+
   @craze()
   @crackle.pieces.size > pieces_before
 }
 
 // The first cracks gape, and later ones are finer.
-fn Mug.gape(self, thickness: Thickness) -> F64 {
-  match thickness {
-    :thick => 14.0 + 0.36 * F64(@heat)
-    :thin => 7.0 + 0.07 * F64(@heat)
-  }
-}
+fn Mug.gape(self) -> F64 { 14.0 + 0.36 * F64(@heat) }
 
 // How far a new crack has to be from its neighbors, which have eased the strain around them.
 fn Mug.spacing(self, thickness: Thickness) -> F64 {
@@ -67,6 +66,10 @@ fn Mug.spacing(self, thickness: Thickness) -> F64 {
 fn width_of(gape: F64) -> Width { 4 * max(whole(gape / 4.0), 1) }
 
 fn Mug.between(edit self, low: F64, high: F64) -> F64 { low + (high - low) * @rng.float() }
+
+fn Mug.anywhere(edit self) -> Point {
+  Point { x: @between(0.0, F64(girth)), y: @between(0.0, F64(@glaze.height)) }
+}
 
 fn Mug.has_room(self, point: Point, angle: F64, room: F64) -> Bool {
   tip.is_on_mug(point, @glaze.height) and tip.has_room(@crackle, @glaze.height, point, angle, room)
@@ -91,7 +94,7 @@ fn Mug.crack_edge(edit self, patch: Patch, side: [Point]) {
   start = side[first].moved(inward(side, first), inset)
   if @is_buried(patch, side, first) or not @has_room(start, inward(side, first), 40.0) { return }
 
-  width = width_of(1.15 * @gape(:thick))
+  width = width_of(1.15 * @gape())
   for way in [1, -1] {
     var at = start, index = first + way
     while 0 <= index < side.size and not @is_buried(patch, side, index) {
@@ -121,16 +124,94 @@ fn Mug.is_buried(self, patch: Patch, side: [Point], index: Int) -> Bool {
 fn Mug.craze(edit self) {
   area = F64(girth * @glaze.height)
   for _ in 0..whole(area / @spacing(:thick).powi(2)) {
-    point = Point { x: @between(0.0, F64(girth)), y: @between(0.0, F64(@glaze.height)) }
+    point = @anywhere()
     surface = @glaze.surface(point)
     spacing = @spacing(surface.thickness)
     (along, across) = (surface.grain, surface.grain + pi / 2.0)
-    if surface.thickness == :thin and not @rng.chance(0.08) { continue }
+    if surface.thickness == :thin and not @rng.chance(0.12) { continue }
     if @has_room(point, across, spacing) {
       @split(point, along, :along_grain)
     } else if @heat < 60 and @has_room(point, along, 3.0 * spacing) {
       @split(point, across, :across_grain)
     }
+  }
+}
+
+// Long slanting streaks, all blown the same way. They start in thin glaze, which chills first.
+fn Mug.crack_streaks(edit self) {
+  for _ in 0..@glaze.height / 20 {
+    point = @anywhere()
+    if @glaze.surface(point).thickness == :thick { continue }
+    if @has_room(point, wind + pi / 2.0, 230.0) { @split(point, wind, :downwind) }
+  }
+}
+
+const wind = 0.8  // Its angle, in radians.
+
+// Rays from the cold spot, and rings between them.
+fn Mug.crack_web(edit self, aim: Aim) {
+  center = Point {
+    x: F64(girth * (50 + aim.turn)) / 100.0,
+    y: F64(@glaze.height * (100 - aim.up)) / 100.0,
+  }
+
+  rays = @rng.between(15, 21)
+  for ray in 0..rays {
+    angle = tau * (F64(ray) + @between(0.0, 0.5)) / F64(rays)
+    @shoot(center.moved(angle, 70.0), angle, 0.0)
+  }
+
+  for _ in 0..300 {
+    angle = @between(0.0, tau)
+    radius = @between(150.0, 900.0)
+    point = center.moved(angle, radius)
+    if @has_room(point, angle, 60.0 + radius / 9.0) {
+      @split(point, angle + pi / 2.0, :circling(center))
+    }
+  }
+}
+
+// A spray of curling cracks, thrown forward from where the handle hit.
+fn Mug.crack_plume(edit self) {
+  hit = Point { x: 0.0, y: F64(@glaze.height) * @between(0.4, 0.6) }
+  for feather in -7..=7 {
+    angle = 0.13 * F64(feather)
+    @shoot(hit.moved(angle, 90.0), angle, 0.0035 * F64(feather))
+  }
+}
+
+// What steers a crack. `curling` holds how far it turns at each step.
+type Course = along_grain | across_grain | downwind | circling(Point) | curling(F64)
+
+// Whether the crack has a blow behind it, and not just the strain in the glaze.
+fn Course.is_driven(self) -> Bool { self is not (:along_grain | :across_grain) }
+
+fn Course.heading(self, at: Point, grain: F64, so_far: F64) -> F64 {
+  match self {
+    :along_grain => grain
+    :across_grain => grain + pi / 2.0
+    :downwind => wind + 0.5 * (at.y / 130.0).sin()
+    :circling(center) => center.angle_to(at) + pi / 2.0
+    :curling(bend) => so_far + bend
+  }
+}
+
+// How a crack runs: how fast it tires, how closely it keeps to its course, how much it trembles,
+// and its width beside that of one in thick glaze. So it races through thick glaze and dies in
+// thin.
+table Going | drag: F64 | grip: F64 | tremble: F64 | gape: F64 {
+  racing    | 1.0       | 1.0       | 0.13         | 1.0
+  forced    | 5.0       | 1.0       | 0.16         | 0.7
+  creeping  | 13.0      | 0.2       | 0.45         | 0.28
+}
+
+fn going_in(thickness: Thickness, course: Course) -> Going {
+  if thickness == :thick { :racing } else if course.is_driven() { :forced } else { :creeping }
+}
+
+fn Mug.shoot(edit self, start: Point, heading: F64, bend: F64) {
+  if tip.is_on_mug(start, @glaze.height) {
+    @run(start, heading, :curling(bend), @between(200.0, 380.0))
   }
 }
 
@@ -141,26 +222,21 @@ fn Mug.split(edit self, start: Point, heading: F64, course: Course) {
 // Runs one crack until it meets an older one, leaves the mug or tires.
 fn Mug.run(edit self, start: Point, first_heading: F64, course: Course, energy: F64) {
   var at = start, heading = first_heading, left = energy
-  var gape = @gape(@glaze.surface(start).thickness)
+  var gape = @gape() * going_in(@glaze.surface(start).thickness, course).gape
   while left > 0.0 {
-    surface = @glaze.surface(at.moved(heading, step_length / 2.0))
-    wanted = match course {
-      :along_grain => surface.grain
-      :across_grain => surface.grain + pi / 2.0
-    }
+    ahead = at.moved(heading, step_length / 2.0)
+    surface = @glaze.surface(ahead)
+    going = going_in(surface.thickness, course)
 
-    // Grain has no forward or backward, so the crack takes whichever way is the smaller turn.
-    turn = (wanted - heading + pi / 2.0).floor_mod(pi) - pi / 2.0
-    heading += match surface.thickness {
-      :thick => turn + @between(-0.07, 0.07)
-      :thin => 0.2 * turn + @between(-0.45, 0.45)
-    }
-
-    gape += 0.5 * (@gape(surface.thickness) - gape)
-    taper = min(left / drag(surface.thickness) / 6.0, 1.0)
-    next = at.moved(heading, step_length - 1.0)
+    // A course has no forward or backward, so the crack takes whichever way is the smaller turn.
+    wanted = course.heading(ahead, surface.grain, heading)
+    heading += going.grip * ((wanted - heading + pi / 2.0).floor_mod(pi) - pi / 2.0)
+    gape += 0.5 * (@gape() * going.gape - gape)
+    taper = min(left / going.drag / 10.0, 1.0)
+    next = at.moved(heading + @between(-going.tremble, going.tremble), step_length - 1.0)
     if not tip.crack(edit @crackle, @glaze.height, at, next, width_of(gape * taper)) { return }
+    if going == :creeping { heading = at.angle_to(next) }
     at = next
-    left -= drag(surface.thickness)
+    left -= going.drag
   }
 }
