@@ -1,0 +1,87 @@
+// The row of mugs, and how one mishap travels along it.
+import random
+import ./glaze { Height }
+import ./mug { Aim, Blow, Heat, Mug }
+import ./palette { Color }
+
+pub table Vessel | height: Height {
+  eggcup         | 700
+  cup            | 1500
+  mug            | 2600
+  tankard        | 4000
+}
+
+// A mug's position, counted from the window.
+pub type Place = Size
+
+pub data Slot { name: Text, mug: Mug, has_handle: Bool = true, is_muffled: Bool = false }
+
+pub data Shelf { seed: Int, slots: List<Slot> = [] }
+
+pub type Mishap = window | spoon(Aim) | tap | sneeze
+
+// How the trouble reached a mug.
+pub type Cause = draft | spoon | tap | lost_handle | bare_sneeze | handle | ping
+
+pub type Outcome = cracked | held | too_cold
+
+// One link in a chain of disasters.
+pub data Link { cause: Cause, place: Place, outcome: Outcome }
+
+// The heat that each kind of trouble takes from a mug.
+const draft_loss = 30
+const spoon_loss = 24
+const handle_loss = 24
+const tap_loss = 15
+const faintest_ping = 5
+
+// Each mug has its own luck, so shelving another doesn't change how this one cracks.
+pub fn Shelf.add(edit self, name: Str, vessel: Vessel, clay: Color) {
+  mug = Mug(clay, vessel.height, random.stream(@seed, @slots.size))
+  @slots.push(Slot { name, mug })
+}
+
+// Lets a mishap happen to one mug, and returns all that came of it, in order.
+pub fn Shelf.suffer(edit self, mishap: Mishap, place: Place) -> List<Link> {
+  match mishap {
+    :window => @strike_and_ping(:draft, :draft, draft_loss, place)
+    :spoon(aim) => @strike_and_ping(:spoon, :spoon(aim), spoon_loss, place)
+    :tap => @strike_and_ping(:tap, :shiver, tap_loss, place)
+    :sneeze if @slots[place].has_handle => @fire_handle(place)
+    :sneeze => @strike_and_ping(:bare_sneeze, :shiver, tap_loss, place)
+  }
+}
+
+fn Shelf.strike(edit self, cause: Cause, blow: Blow, loss: Heat, place: Place) -> Link {
+  edit mug = @slots[place].mug
+  if mug.heat == 0 { return Link { cause, place, outcome: :too_cold } }
+  Link { cause, place, outcome: if mug.strike(blow, loss) { :cracked } else { :held } }
+}
+
+// A mug that cracks pings, which startles the next one, a little less each time.
+fn Shelf.strike_and_ping(
+  edit self,
+  cause: Cause,
+  blow: Blow,
+  loss: Heat,
+  first: Place,
+) -> List<Link> {
+  var chain: List<Link> = [@strike(cause, blow, loss, first)]
+  var loudness = loss
+  for place in first + 1..@slots.size {
+    loudness = loudness * 2 / 3
+    has_pinged = chain[chain.size - 1].outcome == :cracked
+    if not has_pinged or loudness < faintest_ping or @slots[place].is_muffled { break }
+    chain.push(@strike(:ping, :shiver, loudness, place))
+  }
+
+  chain
+}
+
+// The handle outruns the pings, and nothing stops it before the end of the shelf.
+fn Shelf.fire_handle(edit self, first: Place) -> List<Link> {
+  @slots[first].has_handle = false
+  var chain: List<Link> = [@strike(:lost_handle, :handle, handle_loss, first)]
+  for place in first + 1..@slots.size { chain.push(@strike(:handle, :handle, handle_loss, place)) }
+  chain
+}
