@@ -1,10 +1,21 @@
 // Everything that can be wrong with a script, and what the potter has to say about it.
 import unicode
+import ./motif { Motif }
+import ./palette { Color }
+import ./vocabulary { Setting, Verb }
 
 // Where something is in the script. Both count from 1, and columns count characters.
 pub data Spot { line: Int, column: Int }
 
-pub type Trouble = not_text | unprintable | unclosed_quote
+pub type Trouble =
+  | not_text
+  | unprintable
+  | unclosed_quote
+  | unknown(word: Text, guess: Text?)
+  | out_of_place(word: Text, verb: Verb?)
+  | said_twice(detail: Text)
+  | no_number(Setting)
+  | bad_number(word: Text, low: Int, high: Int)
 
 pub data Complaint { spot: Spot, trouble: Trouble }
 
@@ -13,6 +24,31 @@ fn Trouble.advice(self) -> Text {
     :not_text => "This isn't UTF-8 text. I fire pots, I don't break codes."
     :unprintable => "There's a control character here, and no dye will print it. Take it out."
     :unclosed_quote => "You opened a quotation and wandered off. Close it on the same line."
+    :unknown(word, some(guess)) => "I've looked everywhere for '{word}'. Did you mean '{guess}'?"
+    :unknown(word, none) => "'{word}' is no mug that you've shelved, and no word of mine. "
+      + "I stock {listed(Color.all.map(color => color.name))}, "
+      + "and I paint {listed(Motif.all.map(motif => motif.plural))}."
+    :out_of_place(word, verb) => "And what am I to do with '{word}' here? {hint(verb)}"
+    :said_twice(detail) => "You've given me {detail} already. One to a sentence is plenty."
+    :no_number(setting) =>
+      "Go on. After '{setting.name}' comes a number, as in '{setting.name} 50'."
+    :bad_number(word, low, high) => {
+      range = if high == Int.max_value() { "{low} or more" } else { "from {low} to {high}" }
+      "'{word}'. I see. I need a whole number here, {range}."
+    }
+  }
+}
+
+fn listed(names: [Str]) -> Text {
+  "{names[..names.size - 1].join(", ")} and {names[names.size - 1]}"
+}
+
+// There's no verb in a sentence that starts with the name of a mishap.
+fn hint(verb: Verb?) -> Text {
+  if verb is some(known) {
+    "It goes like this: {known.example}"
+  } else {
+    "Just tell me which mugs."
   }
 }
 

@@ -1,0 +1,100 @@
+// The words of the language.
+import ./glaze { Thickness }
+import ./motif { Motif }
+import ./palette { Color }
+import ./shelf { Vessel }
+
+// The first word of a sentence. The potter quotes the example when a sentence goes wrong.
+pub table Verb | example: Str {
+  title        | "title \"Market Day\""
+  seed         | "seed 7"
+  shelve       | "shelve a crimson tankard called Otto"
+  paint        | "paint Otto with 3 thick marigold spots, size 60"
+  muffle       | "muffle Otto"
+  open         | "open the window"
+  drop         | "drop a cold spoon in Otto"
+  tap          | "tap Otto"
+  sneeze       | "sneeze at Otto"
+  rub          | "rub indigo into Otto"
+}
+
+// A word that's followed by a number.
+pub type Setting = size | up | turn | tilt
+
+pub type Prop = window | spoon | cracks
+
+pub type Meaning =
+  | verb(Verb)
+  | color(Color)
+  | clear
+  | thickness(Thickness)
+  | motif(Motif)
+  | vessel(Vessel)
+  | setting(Setting)
+  | prop(Prop)
+  | it
+  | all
+  | filler  // It's only there to make the sentence read well.
+
+const fillers: List<Text> = [
+  "a", "an", "and", "at", "by", "called", "cold", "dye", "glaze", "hot", "in", "into", "of", "on",
+  "the", "times", "with",
+]
+
+fn list_words() -> Map<Text, Meaning> {
+  var words = Map<Text, Meaning>()
+  for verb in Verb.all { words[verb.name] = :verb(verb) }
+  for color in Color.all { words[color.name] = :color(color) }
+  for thickness in Thickness.all { words[thickness.name] = :thickness(thickness) }
+  for vessel in Vessel.all { words[vessel.name] = :vessel(vessel) }
+  for setting in Setting.all { words[setting.name] = :setting(setting) }
+  for prop in Prop.all { words[prop.name] = :prop(prop) }
+  for filler in fillers { words[filler] = :filler }
+  for motif in Motif.all {
+    words[motif.name] = :motif(motif)
+    words[motif.plural] = :motif(motif)
+  }
+
+  words["clear"] = :clear
+  words["it"] = :it
+  words["all"] = :all
+  words
+}
+
+pub const meanings: Map<Text, Meaning> = list_words()
+
+// The candidate that was probably meant, if one is close enough.
+pub fn closest(typed: Str, candidates: [Text]) -> Text? {
+  best = try candidates.min_by(candidate => edits(typed, candidate))
+  if edits(typed, best) <= max(best.char_count() / 3, 1) { best } else { none }
+}
+
+// How many letters have to be added, dropped, changed or swapped to turn one word into the other.
+fn edits(typed: Str, meant: Str) -> Int {
+  (from, to) = (typed.lower_ascii().char_list(), meant.lower_ascii().char_list())
+  var earlier = List<Int>(), previous = List.filled_by(to.size + 1, count => Int(count))
+  for i, letter in from {
+    var row: List<Int> = [i + 1]
+    for j, other in to {
+      var best =
+        min(min(row[j], previous[j + 1]) + 1, previous[j] + (if letter == other { 0 } else { 1 }))
+      if i > 0 and j > 0 and letter == to[j - 1] and from[i - 1] == other {
+        best = min(best, earlier[j - 1] + 1)
+      }
+
+      row.push(best)
+    }
+
+    earlier = replace(edit previous, row)
+  }
+
+  previous[to.size]
+}
+
+test "a slip of the pen is recognized, and a different word isn't" {
+  expect closest("marygold", meanings.keys()) == "marigold"
+  expect closest("sprials", meanings.keys()) == "spirals"
+  expect closest("oto", ["Pip", "Otto"]) == "Otto"
+  expect closest("purple", meanings.keys()) is none
+  expect closest("otto", []) is none
+}
