@@ -16,6 +16,14 @@ pub type Trouble =
   | said_twice(detail: Text)
   | no_number(Setting)
   | bad_number(word: Text, low: Int, high: Int)
+  | unknown_verb(word: Text, guess: Text?)
+  | missing(what: Text, verb: Verb)
+  | set_twice(Verb)
+  | tilted_wave
+  | reserved_name(word: Text, verb: Verb)
+  | bad_name
+  | name_taken(word: Text)
+  | empty_shelf
 
 pub data Complaint { spot: Spot, trouble: Trouble }
 
@@ -36,6 +44,20 @@ fn Trouble.advice(self) -> Text {
       range = if high == Int.max_value() { "{low} or more" } else { "from {low} to {high}" }
       "'{word}'. I see. I need a whole number here, {range}."
     }
+    :unknown_verb(word, some(guess)) =>
+      "Forty years at the wheel, and nobody has asked me to '{word}'. Did you mean '{guess}'?"
+    :unknown_verb(word, none) => "Forty years at the wheel, and nobody has asked me to '{word}'. "
+      + "I answer to {listed(Verb.all.map(verb => verb.name))}."
+    :missing(what, verb) => "I can't read minds. I need {what}. {hint(verb)}"
+    :set_twice(verb) => "This cloth has a {verb.name} already. Pick one, and cross out the other."
+    :tilted_wave =>
+      "Tilt a wave and it won't meet itself round the back. I tried, once. Leave it level."
+    :reserved_name(word, verb) =>
+      "The last word here has to be a name, and I need '{word}' for my work. {hint(verb)}"
+    :bad_name => "A name is one word, with no quotes, that starts with a letter. Mine is."
+    :name_taken(word) => "We have a {word} already, and one is trouble enough. Pick another name."
+    :empty_shelf =>
+      "The shelf is empty. Restful, but it makes no cloth. First, {Verb.shelve.example}"
   }
 }
 

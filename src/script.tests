@@ -1,0 +1,66 @@
+import ./potter { Trouble }
+
+const shelved = "shelve Otto\nshelve Pip\n"
+
+fn last_step(line: Str) -> Step { parse(shelved + line).steps.last() else panic("no steps") }
+
+fn trouble_with(lines: Str) -> (Int, Trouble)? {
+  _ = parse(shelved + lines) catch complaint { return (complaint.spot.line - 2, complaint.trouble) }
+  none
+}
+
+test "each verb's own example is good" {
+  verb = each(Verb.all)
+  expect trouble_with(
+    if verb == :shelve { verb.example.replace("Otto", "Bess") } else { verb.example }
+  ) is none
+}
+
+test "sentences become steps" {
+  expect last_step("shelve Bess") == :shelve("Bess", :mug, :cream)
+  expect last_step("Shelve a hot indigo cup called Bess") == :shelve("Bess", :cup, :indigo)
+  expect last_step("paint Pip with 3 thin crimson leaves, size 40, up 10, turn 50, tilt 30")
+    == :act(
+      :paint(Coat {
+        motif: :leaf,
+        thickness: :thin,
+        tint: :crimson,
+        copies: 3,
+        size: 40,
+        up: 10,
+        turn: 50,
+        tilt: 30,
+      }),
+      [:mug(1)],
+    )
+  expect last_step("drop a cold spoon in Pip and Otto, up 20")
+    == :act(:suffer(:spoon(Aim { up: 20 })), [:mug(1), :mug(0)])
+  expect parse(shelved + "seed 12; title \"Tea\"")
+    is Script { title: some("Tea"), seed: some(12), .. }
+}
+
+test "with no mug named, trouble finds the first, and dye finds them all" {
+  expect last_step("open the window") == :act(:suffer(:window), [:mug(0)])
+  expect last_step("rub indigo into the cracks") == :act(:rub(:indigo), [:all])
+}
+
+test "each fault is found on its line" {
+  expect trouble_with("tap\nsnezee") == (2, :unknown_verb("snezee", "sneeze"))
+  expect trouble_with("tap Bess\nshelve Bess") == (1, :unknown("Bess", none))
+  expect trouble_with("paint Otto") == (1, :missing("a pattern", :paint))
+  expect trouble_with("paint spots") == (1, :missing("a mug", :paint))
+  expect trouble_with("paint Otto with 51 spots") == (1, :bad_number("51", 1, 50))
+  expect trouble_with("paint Otto with waves, tilt 5") == (1, :tilted_wave)
+  expect trouble_with("rub clear") == (1, :missing("a color of dye", :rub))
+  expect trouble_with("drop Otto") == (1, :missing("a spoon", :drop))
+  expect trouble_with("shelve") == (1, :missing("a name", :shelve))
+  expect trouble_with("shelve a cup") == (1, :reserved_name("cup", :shelve))
+  expect trouble_with(each("shelve 7up", "shelve \"\"")) == (1, :bad_name)
+  expect trouble_with("shelve OTTO") == (1, :name_taken("OTTO"))
+  expect trouble_with("seed 1\nseed 2") == (2, :set_twice(:seed))
+  expect trouble_with("title Market Day") == (1, :missing("one title, in quotes", :title))
+  expect parse(each("", "open the window\nshelve Otto")) fails Complaint {
+    trouble: :empty_shelf,
+    ..,
+  }
+}
