@@ -9,7 +9,7 @@ import ./mug { Mug }
 import ./palette { Color }
 import ./plane { whole }
 
-pub type Turns = Int where it >= 1
+pub type Turns = Int where 1 <= it <= 1000
 
 // Some drawing, and how far it reaches to the left and the right.
 data Layer { drawing: Html, left: Int, right: Int }

@@ -1,0 +1,32 @@
+import ./palette { Color }
+
+const three_cups = "shelve eggcup Ann; shelve eggcup Bo; shelve eggcup Cy; paint all with 4 spots\n"
+
+fn after(lines: Str) -> Studio { perform(script.parse(three_cups + lines), 1) }
+
+// The dyes in one mug, from its oldest cracks to its newest.
+fn Studio.dyes(self, place: Place) -> List<Color?> {
+  crackle = @shelf.slots[place].mug.crackle
+  var dyes = List.filled_by(crackle.pieces.size, at => crackle.dye(at))
+  dyes.dedup()
+  dyes
+}
+
+test "dye between mishaps colors the cracks so far, in the mugs that are named" {
+  studio = after("rub cream; open window; rub indigo; drop spoon; rub crimson into Ann; sneeze")
+  expect studio.dyes(0) == [some(:indigo), some(:crimson), none]
+  expect studio.dyes(1) == [some(:indigo), none]
+}
+
+test "'it' is the mug that was shelved last, and 'all' is those shelved so far" {
+  studio = after("shelve Di; paint it with fans; shelve Ed")
+  expect studio.shelf.slots.map(slot => Int(slot.mug.glaze.coats.size)) == [1, 1, 1, 1, 0]
+}
+
+test "the same script and seed give the same cloth, and another seed doesn't" (seed: Seed) {
+  source = three_cups + "open window; rub indigo"
+  svg = print_cloth(source, seed, 1)
+  expect svg == print_cloth(source + "\nseed {seed}", none, 1)
+  expect svg == print_cloth(source + "\nseed 5", seed, 1)
+  expect svg != print_cloth(source, seed ^ 1, 1)
+}
