@@ -24,6 +24,11 @@ pub type Trouble =
   | bad_name
   | name_taken(word: Text)
   | empty_shelf
+  | no_block(Verb)
+  | stray_brace
+  | unclosed_block
+  | not_at_top(Verb)
+  | causes_itself(name: Text)
 
 pub data Complaint { spot: Spot, trouble: Trouble }
 
@@ -58,6 +63,13 @@ fn Trouble.advice(self) -> Text {
     :name_taken(word) => "We have a {word} already, and one is trouble enough. Pick another name."
     :empty_shelf =>
       "The shelf is empty. Restful, but it makes no cloth. First, {Verb.shelve.example}"
+    :no_block(verb) => "And then what? That goes between braces. {hint(verb)}"
+    :stray_brace => "This brace belongs to nothing. I have a drawer full of lids like it."
+    :unclosed_block =>
+      "This was opened and never closed, like every door in this studio. It needs a }."
+    :not_at_top(verb) => "Not in the middle of an accident. Move '{verb.name}' outside the braces."
+    :causes_itself(name) =>
+      "If {name} causes {name}, it never ends, and I would like to go home. Use 'repeat'."
   }
 }
 

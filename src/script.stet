@@ -13,27 +13,73 @@ pub type Seed = Int where it >= 0
 
 pub type Action = paint(Coat) | muffle | rub(Color) | suffer(Mishap)
 
-pub type Step = shelve(name: Text, vessel: Vessel, clay: Color) | act(Action, List<Target>)
+// A position in a script's `blocks`. A block only names earlier ones, so every script ends.
+pub type Block = Size
 
-pub data Script { title: Text? = none, seed: Seed? = none, steps: List<Step> = [] }
+pub type Step =
+  | shelve(name: Text, vessel: Vessel, clay: Color)
+  | act(Action, List<Target>)
+  | repeat(rounds: Int, Block)
+  | cause(name: Text, Block, List<Target>)
 
-type Parser { script: Script = Script {}, mugs: Map<Text, Named> = Map() }
+// The blocks are listed as they close, so the last one is the script itself. They're kept flat so
+// that nothing recurses, and mishaps can nest to any depth.
+pub data Script { title: Text? = none, seed: Seed? = none, blocks: List<List<Step>> = [] }
+
+// What comes before a block's opening brace.
+type Heading = mishap(name: Word) | repeat(rounds: Int)
+
+// A block that's being read, with the steps that came before it in the block outside.
+type Open { verb: Verb, first: Word, heading: Heading, outer_steps: List<Step> }
+
+type NamedMishap { name: Text, block: Block }
+
+type Parser {
+  script: Script = Script {},
+  mugs: Map<Text, Named> = Map(),
+  mishaps: Map<Text, NamedMishap> = Map(),
+  steps: List<Step> = [],  // Those of the innermost open block.
+  open: List<Open> = [],
+  awaits_brace: Bool = false,
+}
 
 pub fn parse(source: [u8]) -> Script {
   var parser = Parser {}
   for sentence in words.split(source) { parser.read(sentence) }
+  if parser.open.last() is some(open) {
+    fail open.first.complaint(
+      if parser.awaits_brace { :no_block(open.verb) } else { :unclosed_block }
+    )
+  }
+
   if parser.mugs.is_empty() {
     fail Complaint { spot: Spot { line: 1, column: 1 }, trouble: :empty_shelf }
   }
 
+  parser.script.blocks.push(parser.steps)
   parser.script
 }
 
 fn Parser.read(edit self, sentence: Sentence) {
   first = sentence[0]
-  verb = Verb.from_name(first.key) else {
-    guess = vocabulary.closest(first.text, Verb.all.map(known => known.name))
-    fail first.complaint(:unknown_verb(first.text, guess))
+  if @awaits_brace and @open.last() is some(open) {
+    if first.key != "\{" { fail open.first.complaint(:no_block(open.verb)) }
+    @awaits_brace = false
+  } else if first.key == "\{" {
+    fail first.complaint(:stray_brace)
+  } else if first.key == "}" {
+    @close_block(first)
+  } else if Verb.from_name(first.key) is some(verb) {
+    @read_verb(verb, sentence)
+  } else {
+    @cause_mishap(sentence)
+  }
+}
+
+fn Parser.read_verb(edit self, verb: Verb, sentence: Sentence) {
+  first = sentence[0]
+  if verb is :title | :seed | :shelve | :mishap and not @open.is_empty() {
+    fail first.complaint(:not_at_top(verb))
   }
 
   match verb {
@@ -43,10 +89,8 @@ fn Parser.read(edit self, sentence: Sentence) {
       @script.title = title.text
     }
     :seed => {
-      seed = @details(sentence, verb, [:number]).number(:number, 0, Int.max_value())
-      if seed is none { fail first.complaint(:missing("a number", verb)) }
       if @script.seed is not none { fail first.complaint(:set_twice(verb)) }
-      @script.seed = seed
+      @script.seed = @only_number(sentence, verb)
     }
     :shelve => @shelve(sentence)
     :paint => {
@@ -68,6 +112,12 @@ fn Parser.read(edit self, sentence: Sentence) {
       dye = given.color else fail first.complaint(:missing("a color of dye", verb))
       @act(first, :rub(dye), given)
     }
+    :mishap => {
+      name = @new_name(sentence, verb)
+      _ = @details(sentence[..sentence.size - 1], verb, [])
+      @open_block(verb, first, :mishap(name))
+    }
+    :repeat => @open_block(verb, first, :repeat(@only_number(sentence, verb)))
   }
 }
 
@@ -84,6 +134,11 @@ fn Parser.details(
   }
 
   given
+}
+
+fn Parser.only_number(self, sentence: Sentence, verb: Verb) -> Int {
+  @details(sentence, verb, [:number]).number(:number, 0, Int.max_value())
+    else fail sentence[0].complaint(:missing("a number", verb))
 }
 
 const coat_details: List<Kind> = [
@@ -120,7 +175,7 @@ fn Parser.shelve(edit self, sentence: Sentence) {
   name = @new_name(sentence, :shelve)
   given = @details(sentence[..sentence.size - 1], :shelve, [:color, :vessel])
   @mugs[name.key] = Named { place: @mugs.size, name: name.text }
-  @script.steps.push(:shelve(name.text, given.vessel else :mug, given.color else :cream))
+  @steps.push(:shelve(name.text, given.vessel else :mug, given.color else :cream))
 }
 
 // The name that a sentence gives to something, which is its last word.
@@ -132,14 +187,58 @@ fn Parser.new_name(self, sentence: Sentence, verb: Verb) -> Word {
     fail name.complaint(:bad_name)
   }
 
-  if @mugs.has(name.key) { fail name.complaint(:name_taken(name.text)) }
+  if @mugs.has(name.key) or @mishaps.has(name.key) { fail name.complaint(:name_taken(name.text)) }
   name
 }
 
-fn Parser.act(edit self, verb: Word, action: Action, given: Details) {
-  if @mugs.is_empty() { fail verb.complaint(:empty_shelf) }
+fn Parser.act(edit self, first: Word, action: Action, given: Details) {
+  targets = @targets(first, given)
 
-  // With no mug named, dye goes into all of them, and trouble starts nearest the window.
-  unnamed: Target = if action is :rub(_) { :all } else { :mug(0) }
-  @script.steps.push(:act(action, if given.targets.is_empty() { [unnamed] } else { given.targets }))
+  // With no mug named, dye goes into all of them.
+  @steps.push(
+    :act(action, if action is :rub(_) and given.targets.is_empty() { [:all] } else { targets })
+  )
+}
+
+// With no mug named, trouble stays with the mug that it's happening to, or starts at the window.
+fn Parser.targets(self, first: Word, given: Details) -> List<Target> {
+  if @mugs.is_empty() and @mishap_being_named() is none { fail first.complaint(:empty_shelf) }
+  if not given.targets.is_empty() { return given.targets }
+  if @mishap_being_named() is none { [:mug(0)] } else { [:it] }
+}
+
+fn Parser.mishap_being_named(self) -> Word? {
+  outermost = try @open.first()
+  if outermost.heading is :mishap(name) { name } else { none }
+}
+
+fn Parser.open_block(edit self, verb: Verb, first: Word, heading: Heading) {
+  @open.push(Open { verb, first, heading, outer_steps: replace(edit @steps, []) })
+  @awaits_brace = true
+}
+
+fn Parser.close_block(edit self, brace: Word) {
+  open = @open.pop() else fail brace.complaint(:stray_brace)
+  block = @script.blocks.size
+  @script.blocks.push(replace(edit @steps, open.outer_steps))
+  match open.heading {
+    :mishap(name) => @mishaps[name.key] = NamedMishap { name: name.text, block }
+    :repeat(rounds) => @steps.push(:repeat(rounds, block))
+  }
+}
+
+fn Parser.cause_mishap(edit self, sentence: Sentence) {
+  first = sentence[0]
+  if @mishap_being_named() is some(name) and name.key == first.key {
+    fail first.complaint(:causes_itself(name.text))
+  }
+
+  mishap = @mishaps.get(first.key) else {
+    var known = @mishaps.map((_, named) => named.name)
+    for verb in Verb.all { known.push(verb.name) }
+    fail first.complaint(:unknown_verb(first.text, vocabulary.closest(first.text, known)))
+  }
+
+  targets = @targets(first, details.read(sentence[1..], none, [:mugs], @mugs))
+  @steps.push(:cause(mishap.name, mishap.block, targets))
 }

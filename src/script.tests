@@ -2,7 +2,9 @@ import ./potter { Trouble }
 
 const shelved = "shelve Otto\nshelve Pip\n"
 
-fn last_step(line: Str) -> Step { parse(shelved + line).steps.last() else panic("no steps") }
+fn last_step(line: Str) -> Step {
+  parse(shelved + line).blocks.last()?.last() else panic("no steps")
+}
 
 fn trouble_with(lines: Str) -> (Int, Trouble)? {
   _ = parse(shelved + lines) catch complaint { return (complaint.spot.line - 2, complaint.trouble) }
@@ -62,5 +64,20 @@ test "each fault is found on its line" {
   expect parse(each("", "open the window\nshelve Otto")) fails Complaint {
     trouble: :empty_shelf,
     ..,
+  }
+}
+
+test "each fault in a block is found on its line" {
+  expect trouble_with(each("repeat 2\ntap", "repeat 2")) == (1, :no_block(:repeat))
+  expect trouble_with("repeat \{ tap }") == (1, :missing("a number", :repeat))
+  expect trouble_with("tap\nrepeat 2 \{\ntap") == (2, :unclosed_block)
+  expect trouble_with(each("tap }", "tap \{")) == (1, :stray_brace)
+  expect trouble_with("repeat 2 \{\nshelve Bess }") == (2, :not_at_top(:shelve))
+  expect trouble_with("mishap echo \{ repeat 2 \{\necho } }") == (2, :causes_itself("echo"))
+  expect trouble_with("mishap oops \{}\nmishap OOPS \{}") == (2, :name_taken("OOPS"))
+  expect trouble_with("mishap oops \{}\nops") == (2, :unknown_verb("ops", "oops"))
+  expect parse("mishap oops \{ tap }\noops") fails Complaint {
+    trouble: :empty_shelf,
+    spot: Spot { line: 2, .. },
   }
 }

@@ -2,7 +2,7 @@
 import ./band { Turns }
 import ./cloth
 import ./details { Target }
-import ./script { Action, Script, Seed }
+import ./script { Action, Block, Script, Seed, Step }
 import ./shelf { Place, Shelf }
 
 const default_seed = 1
@@ -15,27 +15,44 @@ pub fn print_cloth(source: [u8], seed: Seed?, turns: Turns) -> Text uses nothing
   cloth.unroll(studio.shelf.slots.map(slot => slot.mug), turns)
 }
 
-type Studio { shelf: Shelf }
+// A block that's under way. `it` is the mug that a named mishap is happening to.
+data Task { block: Block, it: Place?, rounds: Int = 1, next: Size = 0 }
+
+// The agenda is a stack, so its last task is the one to get on with.
+type Studio { shelf: Shelf, agenda: List<Task> }
 
 fn perform(parsed: Script, seed: Seed) -> Studio {
-  var studio = Studio { shelf: Shelf { seed } }
-  for step in parsed.steps {
-    match step {
-      :shelve(name, vessel, clay) => studio.shelf.add(name, vessel, clay)
-      :act(action, targets) =>
-        studio.act(action, studio.places(targets, studio.shelf.slots.size - 1))
+  whole_script = Task { block: parsed.blocks.size - 1, it: none }
+  var studio = Studio { shelf: Shelf { seed }, agenda: [whole_script] }
+  while studio.agenda.pop() is some(task) {
+    if parsed.blocks[task.block].get(task.next) is some(step) {
+      studio.agenda.push(Task { ..task, next: task.next + 1 })
+      studio.take_step(step, task.it)
+    } else if task.rounds > 1 {
+      studio.agenda.push(Task { ..task, rounds: task.rounds - 1, next: 0 })
     }
   }
 
   studio
 }
 
-fn Studio.places(self, targets: [Target], it: Place) -> List<Place> {
+fn Studio.take_step(edit self, step: Step, it: Place?) {
+  match step {
+    :shelve(name, vessel, clay) => @shelf.add(name, vessel, clay)
+    :act(action, targets) => @act(action, @places(targets, it))
+    :repeat(rounds, block) => if rounds > 0 { @agenda.push(Task { block, it, rounds }) }
+    :cause(_, block, targets) => for place in @places(targets, it).reversed() {
+      @agenda.push(Task { block, it: place })
+    }
+  }
+}
+
+fn Studio.places(self, targets: [Target], it: Place?) -> List<Place> {
   var places = List<Place>()
   for target in targets {
     match target {
       :mug(place) => places.push(place)
-      :it => places.push(it)
+      :it => places.push(it else (@shelf.slots.size - 1))
       :all => for place in 0..@shelf.slots.size { places.push(place) }
     }
   }

@@ -30,3 +30,25 @@ test "the same script and seed give the same cloth, and another seed doesn't" (s
   expect svg == print_cloth(source + "\nseed 5", seed, 1)
   expect svg != print_cloth(source, seed ^ 1, 1)
 }
+
+fn cloth_of(lines: Str) -> Text { print_cloth(three_cups + lines, none, 1) }
+
+test "named, repeated and nested mishaps do just what they'd do if written out" {
+  expect cloth_of("repeat 2 \{ tap Bo; repeat 2 \{ tap } }; repeat 0 \{ sneeze }")
+    == cloth_of("tap Bo; tap Ann; tap Ann; tap Bo; tap Ann; tap Ann")
+  named = """
+    mishap stir \{ drop spoon; rub crimson into it }
+    mishap tea-break \{ stir at Cy; repeat 1 \{ stir } }
+    tea-break at Bo and Ann
+    """
+  written_out = """
+    drop spoon in Cy; rub crimson into Cy; drop spoon in Bo; rub crimson into Bo
+    drop spoon in Cy; rub crimson into Cy; drop spoon in Ann; rub crimson into Ann
+    """
+  expect cloth_of(named) == cloth_of(written_out)
+}
+
+test "mishaps nest to any depth" {
+  depth = 20_000
+  expect cloth_of("repeat 1 \{".repeat(depth) + "tap" + "}".repeat(depth)) == cloth_of("tap")
+}

@@ -16,6 +16,8 @@ pub table Verb | example: Str {
   tap          | "tap Otto"
   sneeze       | "sneeze at Otto"
   rub          | "rub indigo into Otto"
+  mishap       | "mishap fright \{ tap it; sneeze }"
+  repeat       | "repeat 3 times \{ tap Otto }"
 }
 
 // A word that's followed by a number.
