@@ -21,13 +21,14 @@ pub type Step =
   | act(Action, List<Target>)
   | repeat(rounds: Int, Block)
   | cause(name: Text, Block, List<Target>)
+  | when(Block, List<Target>)
 
 // The blocks are listed as they close, so the last one is the script itself. They're kept flat so
 // that nothing recurses, and mishaps can nest to any depth.
 pub data Script { title: Text? = none, seed: Seed? = none, blocks: List<List<Step>> = [] }
 
 // What comes before a block's opening brace.
-type Heading = mishap(name: Word) | repeat(rounds: Int)
+type Heading = mishap(name: Word) | repeat(rounds: Int) | when(List<Target>)
 
 // A block that's being read, with the steps that came before it in the block outside.
 type Open { verb: Verb, first: Word, heading: Heading, outer_steps: List<Step> }
@@ -118,6 +119,10 @@ fn Parser.read_verb(edit self, verb: Verb, sentence: Sentence) {
       @open_block(verb, first, :mishap(name))
     }
     :repeat => @open_block(verb, first, :repeat(@only_number(sentence, verb)))
+    :when => {
+      given = @details(sentence, verb, [:mugs, :cracks], needed: [:mugs, :cracks])
+      @open_block(verb, first, :when(@targets(first, given)))
+    }
   }
 }
 
@@ -204,7 +209,7 @@ fn Parser.act(edit self, first: Word, action: Action, given: Details) {
 fn Parser.targets(self, first: Word, given: Details) -> List<Target> {
   if @mugs.is_empty() and @mishap_being_named() is none { fail first.complaint(:empty_shelf) }
   if not given.targets.is_empty() { return given.targets }
-  if @mishap_being_named() is none { [:mug(0)] } else { [:it] }
+  if @open.all(open => open.heading is :repeat(_)) { [:mug(0)] } else { [:it] }
 }
 
 fn Parser.mishap_being_named(self) -> Word? {
@@ -224,6 +229,7 @@ fn Parser.close_block(edit self, brace: Word) {
   match open.heading {
     :mishap(name) => @mishaps[name.key] = NamedMishap { name: name.text, block }
     :repeat(rounds) => @steps.push(:repeat(rounds, block))
+    :when(targets) => @steps.push(:when(block, targets))
   }
 }
 

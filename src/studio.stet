@@ -15,11 +15,14 @@ pub fn print_cloth(source: [u8], seed: Seed?, turns: Turns) -> Text uses nothing
   cloth.unroll(studio.shelf.slots.map(slot => slot.mug), turns)
 }
 
-// A block that's under way. `it` is the mug that a named mishap is happening to.
+// A block that's under way. `it` is the mug that a named mishap or a trap is happening to.
 data Task { block: Block, it: Place?, rounds: Int = 1, next: Size = 0 }
 
+// A block that's waiting for a mug to crack.
+data Trap { place: Place, block: Block }
+
 // The agenda is a stack, so its last task is the one to get on with.
-type Studio { shelf: Shelf, agenda: List<Task> }
+type Studio { shelf: Shelf, agenda: List<Task>, traps: List<Trap> = [] }
 
 fn perform(parsed: Script, seed: Seed) -> Studio {
   whole_script = Task { block: parsed.blocks.size - 1, it: none }
@@ -41,6 +44,9 @@ fn Studio.take_step(edit self, step: Step, it: Place?) {
     :shelve(name, vessel, clay) => @shelf.add(name, vessel, clay)
     :act(action, targets) => @act(action, @places(targets, it))
     :repeat(rounds, block) => if rounds > 0 { @agenda.push(Task { block, it, rounds }) }
+    :when(block, targets) => for place in @places(targets, it) {
+      @traps.push(Trap { place, block })
+    }
     :cause(_, block, targets) => for place in @places(targets, it).reversed() {
       @agenda.push(Task { block, it: place })
     }
@@ -61,12 +67,19 @@ fn Studio.places(self, targets: [Target], it: Place?) -> List<Place> {
 }
 
 fn Studio.act(edit self, action: Action, places: [Place]) {
+  var sprung = List<Trap>()
   for place in places {
     match action {
       :paint(coat) => @shelf.slots[place].mug.glaze.coats.push(coat)
       :muffle => @shelf.slots[place].is_muffled = true
       :rub(dye) => @shelf.slots[place].mug.rub(dye)
-      :suffer(mishap) => _ = @shelf.suffer(mishap, place)
+      :suffer(mishap) => for link in @shelf.suffer(mishap, place) {
+        if link.outcome != :cracked { continue }
+        sprung.extend(@traps.filter(trap => trap.place == link.place))
+        @traps.retain(trap => trap.place != link.place)
+      }
     }
   }
+
+  for trap in reverse sprung { @agenda.push(Task { block: trap.block, it: trap.place }) }
 }

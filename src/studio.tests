@@ -52,3 +52,19 @@ test "mishaps nest to any depth" {
   depth = 20_000
   expect cloth_of("repeat 1 \{".repeat(depth) + "tap" + "}".repeat(depth)) == cloth_of("tap")
 }
+
+test "a trap springs once, as soon as its mug next cracks" {
+  expect cloth_of(
+    "tap Cy; when Cy cracks \{ drop spoon }; rub indigo; tap Ann; rub crimson; tap Cy"
+  ) == cloth_of("tap Cy; rub indigo; tap Ann; drop spoon in Cy; rub crimson; tap Cy")
+}
+
+test "traps spring in the order that their mugs cracked, and can set each other off" {
+  traps = """
+    when Bo cracks \{ rub crimson; drop spoon in Ann }
+    when Ann cracks \{ rub indigo into it; when it cracks \{ sneeze } }
+    tap Ann
+    """
+  expect cloth_of(traps)
+    == cloth_of("tap Ann; rub indigo into Ann; rub crimson; drop spoon in Ann; sneeze at Ann")
+}

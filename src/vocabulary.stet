@@ -18,6 +18,7 @@ pub table Verb | example: Str {
   rub          | "rub indigo into Otto"
   mishap       | "mishap fright \{ tap it; sneeze }"
   repeat       | "repeat 3 times \{ tap Otto }"
+  when         | "when Otto cracks \{ sneeze }"
 }
 
 // A word that's followed by a number.
