@@ -1,9 +1,10 @@
 // Performs a script.
 import ./band { Turns }
+import ./chronicle { Chronicle, Event }
 import ./cloth
 import ./details { Target }
 import ./script { Action, Block, Script, Seed, Step }
-import ./shelf { Place, Shelf }
+import ./shelf { Mishap, Place, Shelf }
 
 const default_seed = 1
 
@@ -16,18 +17,25 @@ pub fn print_cloth(source: [u8], seed: Seed?, turns: Turns) -> Text uses nothing
 }
 
 // A block that's under way. `it` is the mug that a named mishap or a trap is happening to.
-data Task { block: Block, it: Place?, rounds: Int = 1, next: Size = 0 }
+data Task {
+  block: Block,
+  it: Place?,
+  rounds: Int = 1,
+  next: Size = 0,
+  announcement: Event? = none,  // What to record when it starts.
+}
 
 // A block that's waiting for a mug to crack.
 data Trap { place: Place, block: Block }
 
 // The agenda is a stack, so its last task is the one to get on with.
-type Studio { shelf: Shelf, agenda: List<Task>, traps: List<Trap> = [] }
+type Studio { shelf: Shelf, agenda: List<Task>, traps: List<Trap> = [], chronicle: Chronicle }
 
 fn perform(parsed: Script, seed: Seed) -> Studio {
   whole_script = Task { block: parsed.blocks.size - 1, it: none }
-  var studio = Studio { shelf: Shelf { seed }, agenda: [whole_script] }
+  var studio = Studio { shelf: Shelf { seed }, agenda: [whole_script], chronicle: Chronicle() }
   while studio.agenda.pop() is some(task) {
+    if task.next == 0 and task.announcement is some(event) { studio.chronicle.record(event) }
     if parsed.blocks[task.block].get(task.next) is some(step) {
       studio.agenda.push(Task { ..task, next: task.next + 1 })
       studio.take_step(step, task.it)
@@ -47,8 +55,8 @@ fn Studio.take_step(edit self, step: Step, it: Place?) {
     :when(block, targets) => for place in @places(targets, it) {
       @traps.push(Trap { place, block })
     }
-    :cause(_, block, targets) => for place in @places(targets, it).reversed() {
-      @agenda.push(Task { block, it: place })
+    :cause(name, block, targets) => for place in @places(targets, it).reversed() {
+      @agenda.push(Task { block, it: place, announcement: :named_mishap(name, place) })
     }
   }
 }
@@ -67,19 +75,32 @@ fn Studio.places(self, targets: [Target], it: Place?) -> List<Place> {
 }
 
 fn Studio.act(edit self, action: Action, places: [Place]) {
+  match action {
+    :paint(coat) => for place in places { @shelf.slots[place].mug.glaze.coats.push(coat) }
+    :muffle => for place in places { @shelf.slots[place].is_muffled = true }
+    :rub(dye) => {
+      for place in places { @shelf.slots[place].mug.rub(dye) }
+      is_all = Set.of(places).size == @shelf.slots.size
+      @chronicle.record(if is_all { :rub_all(dye) } else { :rub(dye, copy places) })
+    }
+    :suffer(mishap) => @suffer(mishap, places)
+  }
+}
+
+fn Studio.suffer(edit self, mishap: Mishap, places: [Place]) {
   var sprung = List<Trap>()
   for place in places {
-    match action {
-      :paint(coat) => @shelf.slots[place].mug.glaze.coats.push(coat)
-      :muffle => @shelf.slots[place].is_muffled = true
-      :rub(dye) => @shelf.slots[place].mug.rub(dye)
-      :suffer(mishap) => for link in @shelf.suffer(mishap, place) {
-        if link.outcome != :cracked { continue }
-        sprung.extend(@traps.filter(trap => trap.place == link.place))
-        @traps.retain(trap => trap.place != link.place)
-      }
+    chain = @shelf.suffer(mishap, place)
+    for link in chain {
+      if link.outcome != :cracked { continue }
+      sprung.extend(@traps.filter(trap => trap.place == link.place))
+      @traps.retain(trap => trap.place != link.place)
     }
+
+    @chronicle.record(:chain(chain))
   }
 
   for trap in reverse sprung { @agenda.push(Task { block: trap.block, it: trap.place }) }
 }
+
+fn Studio.story(self) -> List<Text> { @chronicle.tell(@shelf.slots.map(slot => slot.name)) }

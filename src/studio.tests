@@ -68,3 +68,29 @@ test "traps spring in the order that their mugs cracked, and can set each other 
   expect cloth_of(traps)
     == cloth_of("tap Ann; rub indigo into Ann; rub crimson; drop spoon in Ann; sneeze at Ann")
 }
+
+test "the story has every disaster, in order" {
+  lines = """
+    mishap fright \{ drop spoon }
+    when Cy cracks \{ rub crimson into Cy and Bo; sneeze at Bo }
+    fright at Ann and Cy
+    rub indigo
+    """
+  expect after(lines).story() == [
+    "[1] Ann was in for “fright”.",
+    "[2] A cold spoon fell into Ann → the ping startled Bo → the ping startled Cy.",
+    "[3] In went crimson, for Cy, Bo.",
+    "[4] A sneeze blew the handle off Bo → it hit Cy.",
+    "[5] Cy was in for “fright”.",
+    "[6] A cold spoon fell into Cy.",
+    "[7] In went indigo, all round.",
+  ]
+}
+
+test "the same disaster again is counted, and a quiet day is remarked on" {
+  expect after("repeat 1000 \{ open the window on Cy }").story() == [
+    "[1] A draft from the window caught Cy, 4 times over.",
+    "[2] A draft from the window caught Cy, who was too cold to care, 996 times over.",
+  ]
+  expect after("").story() == ["Nothing went wrong. The potter is suspicious."]
+}
