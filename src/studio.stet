@@ -4,16 +4,24 @@ import ./chronicle { Chronicle, Event }
 import ./cloth
 import ./details { Target }
 import ./script { Action, Block, Script, Seed, Step }
+import ./selvage { Label }
 import ./shelf { Mishap, Place, Shelf }
 
 const default_seed = 1
+const default_title = "Cloth from Cracking Mugs"
 
 // Returns the SVG. It can reach no clock, file or source of chance, so only its arguments decide
 // what the cloth looks like. A seed that's given here overrides the script's.
 pub fn print_cloth(source: [u8], seed: Seed?, turns: Turns) -> Text uses nothing {
   parsed = script.parse(source)
   studio = perform(parsed, seed else parsed.seed else default_seed)
-  cloth.unroll(studio.shelf.slots.map(slot => slot.mug), turns)
+  label = Label {
+    title: parsed.title else default_title,
+    seed: studio.shelf.seed,
+    story: studio.story(),
+  }
+
+  cloth.unroll(studio.shelf.slots.map(slot => slot.mug), label, turns)
 }
 
 // A block that's under way. `it` is the mug that a named mishap or a trap is happening to.

@@ -28,10 +28,18 @@ test "the same script and seed give the same cloth, and another seed doesn't" (s
   svg = print_cloth(source, seed, 1)
   expect svg == print_cloth(source + "\nseed {seed}", none, 1)
   expect svg == print_cloth(source + "\nseed 5", seed, 1)
-  expect svg != print_cloth(source, seed ^ 1, 1)
+  expect svg.cut_text("</defs>\n<use").0
+    != print_cloth(source, seed ^ 1, 1).cut_text("</defs>\n<use").0
 }
 
-fn cloth_of(lines: Str) -> Text { print_cloth(three_cups + lines, none, 1) }
+// The picture alone, since the selvage tells a named mishap from one that's written out.
+fn cloth_of(lines: Str) -> Text {
+  cloth.unroll(
+    after(lines).shelf.slots.map(slot => slot.mug),
+    Label { title: "", seed: 1, story: [] },
+    1,
+  )
+}
 
 test "named, repeated and nested mishaps do just what they'd do if written out" {
   expect cloth_of("repeat 2 \{ tap Bo; repeat 2 \{ tap } }; repeat 0 \{ sneeze }")
@@ -93,4 +101,10 @@ test "the same disaster again is counted, and a quiet day is remarked on" {
     "[2] A draft from the window caught Cy, who was too cold to care, 996 times over.",
   ]
   expect after("").story() == ["Nothing went wrong. The potter is suspicious."]
+}
+
+test "the title, the seed and the story reach the cloth" {
+  svg = print_cloth(three_cups + "title \"Tea\"; tap Cy; rub cream", 9, 4)
+  expect svg.contains(">TEA · GUARANTEED REAL ACCIDENTS · SEED 9<")
+  expect svg.contains(">[1] Somebody tapped Cy. [2] In went cream, all round.<")
 }
