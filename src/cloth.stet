@@ -20,7 +20,9 @@ pub fn unroll(mugs: [Mug], label: Label, turns: Turns) -> Text {
   for index, mug in mugs { bands.push(band.draw(mug, index, turns)) }
   while y - top.width < least_width {
     for index, mug in mugs {
-      passes.push("<use href=\"#mug{index}\" y=\"{y}\"/>\n")
+      // This runs on under the next band, so that no gap shows when the picture is scaled.
+      clay: Html = "<rect y=\"{y}\" width=\"{length}\" height=\"{mug.glaze.height + 40}\" fill=\"{mug.clay.hex}\"/>"
+      passes.push("{clay}<use href=\"#mug{index}\" y=\"{y}\"/>\n")
       y += mug.glaze.height
     }
   }

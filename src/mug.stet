@@ -55,10 +55,10 @@ fn Mug.gape(self) -> F64 { 14.0 + 0.36 * F64(@heat) }
 
 // How far a new crack has to be from its neighbors, which have eased the strain around them.
 fn Mug.spacing(self, thickness: Thickness) -> F64 {
-  thick = 36.0 + 0.9 * F64(@heat)
+  thick = 34.0 + 1.2 * F64(@heat)
   match thickness {
     :thick => thick
-    :thin => 4.0 * thick
+    :thin => 3.0 * thick
   }
 }
 
@@ -128,10 +128,10 @@ fn Mug.craze(edit self) {
     surface = @glaze.surface(point)
     spacing = @spacing(surface.thickness)
     (along, across) = (surface.grain, surface.grain + pi / 2.0)
-    if surface.thickness == :thin and not @rng.chance(0.12) { continue }
+    if surface.thickness == :thin and not @rng.chance(0.16) { continue }
     if @has_room(point, across, spacing) {
       @split(point, along, :along_grain)
-    } else if @heat < 60 and @has_room(point, along, 3.0 * spacing) {
+    } else if @heat < 65 and @has_room(point, along, 3.0 * spacing) {
       @split(point, across, :across_grain)
     }
   }
@@ -210,7 +210,9 @@ fn going_in(thickness: Thickness, course: Course) -> Going {
 }
 
 fn Mug.shoot(edit self, start: Point, heading: F64, bend: F64) {
-  if tip.is_on_mug(start, @glaze.height) {
+  // Rays that were stopped at once would only make a blot.
+  if tip.is_on_mug(start, @glaze.height)
+      and @has_room(start.moved(heading, 110.0), heading, 100.0) {
     @run(start, heading, :curling(bend), @between(200.0, 380.0))
   }
 }
@@ -234,9 +236,27 @@ fn Mug.run(edit self, start: Point, first_heading: F64, course: Course, energy: 
     gape += 0.5 * (@gape() * going.gape - gape)
     taper = min(left / going.drag / 10.0, 1.0)
     next = at.moved(heading + @between(-going.tremble, going.tremble), step_length - 1.0)
-    if not tip.crack(edit @crackle, @glaze.height, at, next, width_of(gape * taper)) { return }
+    width = width_of(gape * taper)
+    reach = gape + 6.0
+    neighbor = if course is :curling(_) { none } else { @side_of_neighbor(next, heading, reach) }
+    if neighbor is not none and at == start { return }
+    if not tip.crack(edit @crackle, @glaze.height, at, next, width) { return }
+    if neighbor is some(side) {
+      // Like a real crack, it hooks into its neighbor rather than running alongside.
+      _ = tip.crack(edit @crackle, @glaze.height, next, next.moved(heading + side, reach), width)
+      return
+    }
+
     if going == :creeping { heading = at.angle_to(next) }
     at = next
     left -= going.drag
   }
+}
+
+// The turn toward an older crack that's this close beside the point, if there is one.
+fn Mug.side_of_neighbor(self, point: Point, heading: F64, reach: F64) -> F64? {
+  [pi / 2.0, -pi / 2.0].first_where(side => {
+    middle = point.moved(heading + side, reach / 2.0)
+    not tip.has_room(@crackle, @glaze.height, middle, heading + side, reach / 2.0)
+  })
 }

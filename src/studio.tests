@@ -28,8 +28,7 @@ test "the same script and seed give the same cloth, and another seed doesn't" (s
   svg = print_cloth(source, seed, 1)
   expect svg == print_cloth(source + "\nseed {seed}", none, 1)
   expect svg == print_cloth(source + "\nseed 5", seed, 1)
-  expect svg.cut_text("</defs>\n<use").0
-    != print_cloth(source, seed ^ 1, 1).cut_text("</defs>\n<use").0
+  expect svg.cut_text("GUARANTEED").0 != print_cloth(source, seed ^ 1, 1).cut_text("GUARANTEED").0
 }
 
 // The picture alone, since the selvage tells a named mishap from one that's written out.
@@ -107,4 +106,15 @@ test "the title, the seed and the story reach the cloth" {
   svg = print_cloth(three_cups + "title \"Tea\"; tap Cy; rub cream", 9, 4)
   expect svg.contains(">TEA · GUARANTEED REAL ACCIDENTS · SEED 9<")
   expect svg.contains(">[1] Somebody tapped Cy. [2] In went cream, all round.<")
+}
+
+const showpieces: [(Str, [u8])] = embed "../showpieces/"
+
+test "every showpiece prints, with cracks on every mug and dye in every crack" {
+  expect showpieces.size == 5
+  parsed = script.parse(showpieces[each(0..5)].1)
+  for slot in perform(parsed, parsed.seed else default_seed).shelf.slots {
+    crackle = slot.mug.crackle
+    expect crackle.pieces.size > 100 and crackle.dye(crackle.pieces.size - 1) is not none
+  }
 }
