@@ -1,4 +1,5 @@
 import ./palette { Color }
+import ./potter
 
 const three_cups = "shelve eggcup Ann; shelve eggcup Bo; shelve eggcup Cy; paint all with 4 spots\n"
 
@@ -117,4 +118,46 @@ test "every showpiece prints, with cracks on every mug and dye in every crack" {
     crackle = slot.mug.crackle
     expect crackle.pieces.size > 100 and crackle.dye(crackle.pieces.size - 1) is not none
   }
+}
+
+// Scraps of script, which make sense in some orders and not in others.
+table Scrap | text: Str {
+  shelve    | "shelve eggcup Bo\n"
+  paint     | "paint it with 50 waves, size 1, up 100\n"
+  paint_all | "paint all with crimson fans, size 200, up 0, tilt 360\n"
+  spoon     | "drop spoon, up 0, turn 100\n"
+  sneeze    | "sneeze at all\n"
+  tap       | "tap it "
+  rub       | "rub indigo;"
+  name      | "mishap oops \{"
+  named     | "mishap oops \{ when it cracks \{ open window; rub cream into it } }\n"
+  cause     | "oops\n"
+  repeat    | "repeat 2 \{"
+  when      | "when all cracks \{"
+  close     | "}"
+  number    | " 7 "
+}
+
+test "any script makes a cloth or is explained" (scraps: [Scrap; 6], has_mug: Bool) {
+  source =
+    (if has_mug { "shelve eggcup Ann\n" } else { "" }) + scraps.map(scrap => scrap.text).join("")
+  svg = print_cloth(source, none, 1) catch complaint {
+    expect 1 <= complaint.spot.line <= source.lines().size
+    expect potter.explain(complaint, "x", source).lines().size == 4
+    return
+  }
+
+  expect svg.ends_with("</svg>\n")
+}
+
+test "a damaged showpiece is read or explained" (which: u8, position: u16, new_byte: u8?) {
+  var source = copy showpieces[Int(which) % showpieces.size].1
+  at = Int(position) % source.size
+  if new_byte is some(byte) { source[at] = byte } else { source.truncate(at) }
+  parsed = script.parse(source) catch complaint {
+    expect potter.explain(complaint, "x", source).starts_with("x:{complaint.spot.line}:")
+    return
+  }
+
+  expect not parsed.blocks.is_empty()
 }

@@ -1,0 +1,16 @@
+#!/bin/sh
+# Runs a long shelf with the heaviest coats until it's cold, and unrolls the longest cloth.
+set -e
+
+for n in $(seq 20); do echo "shelve an indigo tankard called Mug$n"; done > large.mugs
+cat >> large.mugs <<'SCRIPT'
+paint all with 50 marigold fans, size 200, tilt 45
+paint all with 50 crimson spirals, size 30
+mishap again { sneeze; rub cream; open the window; rub indigo }
+repeat 1000 times { again }
+SCRIPT
+
+"$PROGRAM" large.mugs --turns 1000 -o large.svg
+grep -q 'width="400000"' large.svg
+grep -qF '[5000] In went indigo, all round.' large.svg
+tail -n 1 large.svg | grep -qx '</svg>'
