@@ -163,16 +163,12 @@ pub proof fn sharing_a_point_is_running_into(
   whole = young.dx * older.dy - young.dy * older.dx
   young_share = x * older.dy - y * older.dx
   older_share = x * young.dy - y * young.dx
-  prove young_share * parts == whole * along_young
-  prove older_share * parts == whole * along_older
   is_share(young_share, whole, along_young, parts)
   is_share(older_share, whole, along_older, parts)
 
   start = x * young.dx + y * young.dy
   span = older.dx * young.dx + older.dy * young.dy
   length = young.dx * young.dx + young.dy * young.dy
-  prove length > 0
-  prove start * parts + span * along_older == length * along_young
   overlaps(start, span, length, along_young, along_older, parts)
 }
 
