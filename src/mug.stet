@@ -34,6 +34,10 @@ pub data Aim { up: Percent = 50, turn: Percent = 0 }
 // Takes heat from the mug, which cracks until its shards are small enough for the new strain.
 // Returns whether any crack opened.
 pub fn Mug.strike(edit self, blow: Blow, loss: Heat) -> Bool {
+  // These two are proved to stop at an older crack, and there's no other way to make one.
+  claim never uses Crackle.add except [Mug.run, Mug.follow_edge]
+  claim never uses Crackle.add except [tip.crack]
+
   if @heat == 0 { return false }
 
   pieces_before = @crackle.pieces.size
@@ -95,18 +99,41 @@ fn Mug.crack_edge(edit self, patch: Patch, side: [Point]) {
   if @is_buried(patch, side, first) or not @has_room(start, inward(side, first), 40.0) { return }
 
   width = width_of(1.15 * @gape())
-  for way in [1, -1] {
-    var at = start, index = first + way
-    while 0 <= index < side.size and not @is_buried(patch, side, index) {
-      next = side[index].moved(inward(side, index), inset)
-      is_last = index == 0 or index == side.size - 1
-      if is_last or at.distance_to(next) >= step_length / 2.0 {
-        if not tip.crack(edit @crackle, @glaze.height, at, next, width) { break }
-        at = next
-      }
+  for way in [1, -1] { @follow_edge(start, patch, side, first, way, inset, width) }
+}
 
-      index += way
+// Runs one crack along a side, one way from its point `first`, until it meets an older one, leaves
+// the mug or runs out of edge.
+fn Mug.follow_edge(
+  edit self,
+  start: Point,
+  patch: Patch,
+  side: [Point],
+  first: Int,
+  way: Int,
+  inset: F64,
+  width: Width,
+) {
+  // Once it's been stopped, it goes no further.
+  claim before tip.crack(_) { not tip.crack returned false }
+
+  // It never skips over anything, to carry on from the other side.
+  spec root = tip.wrapped(start, old @glaze.height)
+  claim tip.adds_one_line(old @crackle, @crackle, root)
+
+  var at = start, index = first + way
+  while 0 <= index < side.size and not @is_buried(patch, side, index) {
+    invariant tip.adds_one_line(old @crackle, @crackle, root)
+    invariant tip.end_of_line(old @crackle, @crackle, root) == tip.wrapped(at, @glaze.height)
+
+    next = side[index].moved(inward(side, index), inset)
+    is_last = index == 0 or index == side.size - 1
+    if is_last or at.distance_to(next) >= step_length / 2.0 {
+      if not tip.crack(edit @crackle, @glaze.height, at, next, width) { return }
+      at = next
     }
+
+    index += way
   }
 }
 
@@ -223,9 +250,19 @@ fn Mug.split(edit self, start: Point, heading: F64, course: Course) {
 
 // Runs one crack until it meets an older one, leaves the mug or tires.
 fn Mug.run(edit self, start: Point, first_heading: F64, course: Course, energy: F64) {
+  // Once it's been stopped, it goes no further.
+  claim before tip.crack(_) { not tip.crack returned false }
+
+  // It never skips over anything, to carry on from the other side.
+  spec root = tip.wrapped(start, old @glaze.height)
+  claim tip.adds_one_line(old @crackle, @crackle, root)
+
   var at = start, heading = first_heading, left = energy
   var gape = @gape() * going_in(@glaze.surface(start).thickness, course).gape
   while left > 0.0 {
+    invariant tip.adds_one_line(old @crackle, @crackle, root)
+    invariant tip.end_of_line(old @crackle, @crackle, root) == tip.wrapped(at, @glaze.height)
+
     ahead = at.moved(heading, step_length / 2.0)
     surface = @glaze.surface(ahead)
     going = going_in(surface.thickness, course)

@@ -67,3 +67,35 @@ test "the order of two blows shapes the picture" {
   expect spoon_last.strike(:draft, 20) and spoon_last.strike(:spoon(Aim {}), 20)
   expect spoon_first.crackle.pieces != spoon_last.crackle.pieces
 }
+
+// Two upright cracks from the rim to the foot, which fence off the middle of the mug.
+fn Mug.fence(edit self) {
+  for x in [1800.0, 2200.0] {
+    expect tip.crack(edit @crackle, 1200, Point { x, y: 0.0 }, Point { x, y: 1200.0 }, 10)
+  }
+}
+
+// How far to the left and the right the pieces reach.
+fn span_of(pieces: [Piece]) -> (Int?, Int?) {
+  ends = pieces.map(piece => piece.x + piece.dx)
+  (ends.min(), ends.max())
+}
+
+test "a crack round the edge of a patch ends at the older ones on each side" {
+  var mug = painted([Coat { motif: :spot }])
+  mug.fence()
+  older = mug.crackle.pieces.size
+  patch = Patch { coat: 0, place: 0 }
+  side = mug.glaze.sides(patch)[0]
+  top = side.size * 3 / 4
+  for way in [1, -1] { mug.follow_edge(side[top], patch, side, top, way, 0.0, 10) }
+  expect span_of(mug.crackle.pieces[older..]) == (1801, 2199)
+}
+
+test "a crack that races through the glaze ends at the older ones on each side" (seed: u8) {
+  var mug = painted([Coat { motif: :spot, size: 200 }], seed)
+  mug.fence()
+  older = mug.crackle.pieces.size
+  mug.split(Point { x: 2000.0, y: 600.0 }, 0.0, :curling(0.0))
+  expect span_of(mug.crackle.pieces[older..]) == (1801, 2199)
+}

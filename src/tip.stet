@@ -1,6 +1,6 @@
 // Moves the tip of a crack across a mug. Its route is worked out in floats, on a flat sheet that
 // repeats, and this is where that route is wrapped round the mug as pieces.
-import ./crackle { Crackle, Piece, Width, girth }
+import ./crackle { Crackle, Piece, Width, girth, runs_into }
 import ./glaze { Height }
 import ./plane { Point, whole }
 
@@ -31,24 +31,70 @@ fn on_mug(point: Point, height: Height) -> (Int, Int) {
 
 pub fn is_on_mug(point: Point, height: Height) -> Bool { 0.0 <= point.y <= F64(height) }
 
+// Where a point of the sheet is on the mug.
+pub spec fn wrapped(point: Point, height: Height) -> (Int, Int) {
+  (x, y) = on_mug(point, height)
+  (x.floor_mod(girth), y)
+}
+
+spec fn end_of_piece(piece: Piece) -> (Int, Int) {
+  ((piece.x + piece.dx).floor_mod(girth), piece.y + piece.dy)
+}
+
+// Whether all that's been added is one unbroken line from `root`, which may have no length.
+pub spec fn adds_one_line(earlier: Crackle, later: Crackle, root: (Int, Int)) -> Bool {
+  (first, pieces) = (earlier.pieces.size, later.pieces)
+  earlier.pieces.is_prefix_of(pieces) and every at in first..pieces.size {
+    (pieces[at].x, pieces[at].y) == if at == first { root } else { end_of_piece(pieces[at - 1]) }
+  }
+}
+
+// Where that line has got to.
+pub spec fn end_of_line(earlier: Crackle, later: Crackle, root: (Int, Int)) -> (Int, Int) {
+  size = later.pieces.size
+  if size > earlier.pieces.size { end_of_piece(later.pieces[size - 1]) } else { root }
+}
+
 // Cracks a straight line, as far as the first older crack or the mug's edge. Returns whether it got
 // all the way.
 pub fn crack(edit crackle: Crackle, height: Height, from: Point, to: Point, width: Width) -> Bool {
-  angle = from.angle_to(to)
-  var at = from
-  while at != to {
-    next = if at.distance_to(to) <= step_length { to } else { at.moved(angle, step_length) }
-    step = piece_between(on_mug(at, height), on_mug(next, height), width)
-    if step is some(piece) and not crackle.add(piece) {
-      close_gap(edit crackle, piece)
-      return false
-    }
+  // The first step that meets an older crack is the last, and only that or an edge stops it.
+  claim before advance(_) { not advance returned false }
+  claim result == not (advance returned false or is_on_mug returned false)
+  claim never uses Crackle.add except [advance]
 
-    if not is_on_mug(next, height) { return false }
-    at = next
+  spec root = wrapped(from, height)
+  claim adds_one_line(old crackle, crackle, root)
+  claim if result {
+    end_of_line(old crackle, crackle, root) == wrapped(to, height)
   }
 
-  true
+  angle = from.angle_to(to)
+  var at = from
+  loop {
+    invariant adds_one_line(old crackle, crackle, root)
+    invariant end_of_line(old crackle, crackle, root) == wrapped(at, height)
+
+    is_last = at.distance_to(to) <= step_length
+    next = if is_last { to } else { at.moved(angle, step_length) }
+    step = piece_between(on_mug(at, height), on_mug(next, height), width)
+    if step is some(piece) and not advance(edit crackle, piece) { return false }
+    if not is_on_mug(next, height) { return false }
+    if is_last { return true }
+    at = next
+  }
+}
+
+// Takes one step, or as much of it as fits before an older crack. Returns whether it all did.
+fn advance(edit crackle: Crackle, step: Piece) -> Bool {
+  claim result == every older in old crackle.pieces { not runs_into(step, older) }
+  claim if result { crackle.pieces == old crackle.pieces + [step] }
+  claim crackle.pieces.size <= old crackle.pieces.size + 1
+  claim adds_one_line(old crackle, crackle, (step.x, step.y))
+
+  if crackle.add(step) { return true }
+  close_gap(edit crackle, step)
+  false
 }
 
 // Adds as much as fits of a piece that's blocked. The gap that's left is far too small to see.

@@ -1,4 +1,5 @@
 import math { pi }
+import ./crackle { Stride }
 
 fn at(x: Int, y: Int) -> Point { Point { x: F64(x), y: F64(y) } }
 
@@ -49,4 +50,19 @@ test "there's no room on a crack, or across one" {
   expect not has_room(crackle, 1000, at(540, 300), 0.0, 50.0)
   expect has_room(crackle, 1000, at(540, 300), pi / 2.0, 50.0)
   expect has_room(crackle, 1000, at(560, 300), 0.0, 50.0)
+}
+
+test "a step that's blocked ends right beside the older crack" (
+  dx: Stride,
+  dy: Stride,
+  gap: Stride,
+) {
+  if dx == 0 { return }
+  wall = 1 + gap.abs() % dx.abs()
+  x = (dx.sign() * wall).floor_mod(girth)
+  var crackle = Crackle()
+  expect crack(edit crackle, 1000, at(x, 0), at(x, 1000), 10)
+  older = crackle.pieces.size
+  expect not advance(edit crackle, Piece { x: 0, y: 500, dx, dy })
+  expect crackle.pieces[older..].sum(piece => Int(piece.dx)) == dx.sign() * (wall - 1)
 }
