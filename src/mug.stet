@@ -98,6 +98,12 @@ fn Mug.crack_edge(edit self, patch: Patch, side: [Point]) {
   start = side[first].moved(inward(side, first), inset)
   if @is_buried(patch, side, first) or not @has_room(start, inward(side, first), 40.0) { return }
 
+  @split_edge(start, patch, side, first, inset)
+}
+
+fn Mug.split_edge(edit self, start: Point, patch: Patch, side: [Point], first: Int, inset: F64) {
+  proved require tip.is_clear(@crackle, start, @glaze.height)
+
   width = width_of(1.15 * @gape())
   for way in [1, -1] { @follow_edge(start, patch, side, first, way, inset, width) }
 }
@@ -245,6 +251,8 @@ fn Mug.shoot(edit self, start: Point, heading: F64, bend: F64) {
 }
 
 fn Mug.split(edit self, start: Point, heading: F64, course: Course) {
+  proved require tip.is_clear(@crackle, start, @glaze.height)
+
   for way in [0.0, pi] { @run(start, heading + way, course, @between(150.0, 450.0)) }
 }
 

@@ -106,11 +106,21 @@ fn close_gap(edit crackle: Crackle, blocked: Piece) {
   }
 }
 
+// The shortest piece that ends at this place. It runs into any crack that passes through there.
+fn probe_of(place: (Int, Int)) -> Piece {
+  Piece { x: (place.0 - 1).floor_mod(girth), y: place.1, dx: 1, dy: 0 }
+}
+
+// Whether a crack can grow both ways from here. From a point on an older one, it would cross that.
+pub spec fn is_clear(crackle: Crackle, point: Point, height: Height) -> Bool {
+  every older in crackle.pieces { not runs_into(probe_of(on_mug(point, height)), older) }
+}
+
 // Whether the point is clear of cracks, and so is a line through it, this far to each side.
 pub fn has_room(crackle: Crackle, height: Height, point: Point, angle: F64, room: F64) -> Bool {
-  // A crack that grew both ways from a point on an older one would cross it.
-  (x, y) = on_mug(point, height)
-  if crackle.blocks(Piece { x: (x - 1).floor_mod(girth), y, dx: 1, dy: 0 }) { return false }
+  claim if result { is_clear(crackle, point, height) }
+
+  if crackle.blocks(probe_of(on_mug(point, height))) { return false }
 
   steps = whole((room / step_length).ceil())
   for step in 0..steps {
