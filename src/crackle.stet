@@ -104,6 +104,11 @@ pub fn Crackle.new() -> Crackle {
   Crackle { pieces: [], cells: List.filled(rows * columns, List<Size>()), dyes: [] }
 }
 
+// Whether all that's happened since `earlier` is that cracks have opened, if that.
+pub spec fn Crackle.has_grown_from(self, earlier: Crackle) -> Bool {
+  earlier.pieces.is_prefix_of(@pieces) and @dyes == earlier.dyes
+}
+
 pub fn Crackle.blocks(self, piece: Piece) -> Bool {
   claim result == any older in @pieces { runs_into(piece, older) }
 
@@ -128,11 +133,14 @@ pub fn Crackle.add(edit self, piece: Piece) -> Bool {
 // The color of the piece at this position, or none if it's bare.
 pub fn Crackle.dye(self, at: Size) -> Color? { @dyes.get(at) }
 
-pub fn Crackle.rub(edit self, color: Color) {
-  claim @pieces == old @pieces
+// Whether the cracks are the same, every bare one took the color, and every other kept its own.
+pub spec fn Crackle.is_rubbed_from(self, earlier: Crackle, color: Color) -> Bool {
+  @pieces == earlier.pieces
+    and every at in 0..@pieces.size { @dye(at) == (earlier.dye(at) else color) }
+}
 
-  // Every bare crack takes the color, and every other keeps the one that it has.
-  claim every at in 0..@pieces.size { @dye(at) == ((old self).dye(at) else color) }
+pub fn Crackle.rub(edit self, color: Color) {
+  claim @is_rubbed_from(old self, color)
 
   @dyes.grow_to(@pieces.size, color)
 }

@@ -38,6 +38,15 @@ pub fn Mug.strike(edit self, blow: Blow, loss: Heat) -> Bool {
   claim never uses Crackle.add except [Mug.run, Mug.follow_edge]
   claim never uses Crackle.add except [tip.crack]
 
+  // The old cracks stay where they are and keep their dye, and the new ones are bare.
+  claim @crackle.has_grown_from(old @crackle)
+  claim every at in 0..old @crackle.pieces.size { @crackle.dye(at) == (old @crackle).dye(at) }
+  claim every at in old @crackle.pieces.size..@crackle.pieces.size { @crackle.dye(at) is none }
+
+  claim result == (@crackle.pieces.size > old @crackle.pieces.size)
+  claim @heat == max(old @heat - loss, 0)
+  claim if old @heat == 0 { not result }
+
   if @heat == 0 { return false }
 
   pieces_before = @crackle.pieces.size

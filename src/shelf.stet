@@ -41,8 +41,38 @@ pub fn Shelf.add(edit self, name: Str, vessel: Vessel, clay: Color) {
   @slots.push(Slot { name, mug })
 }
 
+pub fn Shelf.rub(edit self, dye: Color, places: [Place]) {
+  claim @is_rubbed_from(old self, dye, places)
+
+  for done, place in places {
+    invariant @is_rubbed_from(old self, dye, places[..done])
+
+    @slots[place].mug.rub(dye)
+  }
+}
+
+// Whether the mugs in these places were rubbed with the dye, and the others weren't touched.
+pub spec fn Shelf.is_rubbed_from(self, earlier: Shelf, dye: Color, places: [Place]) -> Bool {
+  @slots.size == earlier.slots.size and every place, slot in @slots {
+    if places.has(place) {
+      slot.mug.crackle.is_rubbed_from(earlier.slots[place].mug.crackle, dye)
+    } else {
+      identical(slot, earlier.slots[place])
+    }
+  }
+}
+
+// Whether the same mugs have the same cracks in the same dyes, apart from new ones, which are bare.
+pub spec fn Shelf.has_grown_from(self, earlier: Shelf) -> Bool {
+  @slots.size == earlier.slots.size and every place, slot in @slots {
+    slot.mug.crackle.has_grown_from(earlier.slots[place].mug.crackle)
+  }
+}
+
 // Lets a mishap happen to one mug, and returns all that came of it, in order.
 pub fn Shelf.suffer(edit self, mishap: Mishap, place: Place) -> List<Link> {
+  claim @has_grown_from(old self)
+
   match mishap {
     :window => @strike_and_ping(:draft, :draft, draft_loss, place)
     :spoon(aim) => @strike_and_ping(:spoon, :spoon(aim), spoon_loss, place)

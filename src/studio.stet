@@ -2,6 +2,7 @@
 import ./band { Turns }
 import ./chronicle { Chronicle, Event }
 import ./cloth
+import ./crackle
 import ./details { Target }
 import ./script { Action, Block, Script, Seed, Step }
 import ./selvage { Label }
@@ -13,6 +14,8 @@ const default_title = "Cloth from Cracking Mugs"
 // Returns the SVG. It can reach no clock, file or source of chance, so only its arguments decide
 // what the cloth looks like. A seed that's given here overrides the script's.
 pub fn print_cloth(source: [u8], seed: Seed?, turns: Turns) -> Text uses nothing {
+  claim never uses crackle.Crackle.rub except [Studio.act]
+
   parsed = script.parse(source)
   studio = perform(parsed, seed else parsed.seed else default_seed)
   label = Label {
@@ -56,6 +59,15 @@ fn perform(parsed: Script, seed: Seed) -> Studio {
 }
 
 fn Studio.take_step(edit self, step: Step, it: Place?) {
+  // Whatever the step, no crack is lost or moved, and none that's been dyed changes color.
+  claim @shelf.slots.size >= old @shelf.slots.size
+  claim every place, slot in old @shelf.slots {
+    (earlier, later) = (slot.mug.crackle, @shelf.slots[place].mug.crackle)
+    earlier.pieces.is_prefix_of(later.pieces) and every at in 0..earlier.pieces.size {
+      earlier.dye(at) is none or later.dye(at) == earlier.dye(at)
+    }
+  }
+
   match step {
     :shelve(name, vessel, clay) => @shelf.add(name, vessel, clay)
     :act(action, targets) => @act(action, @places(targets, it))
@@ -83,11 +95,17 @@ fn Studio.places(self, targets: [Target], it: Place?) -> List<Place> {
 }
 
 fn Studio.act(edit self, action: Action, places: [Place]) {
+  // A rub colors the bare cracks of just these mugs, and nothing else ever colors a crack.
+  claim match action {
+    :rub(dye) => @shelf.is_rubbed_from(old @shelf, dye, places)
+    else => @shelf.has_grown_from(old @shelf)
+  }
+
   match action {
     :paint(coat) => for place in places { @shelf.slots[place].mug.glaze.coats.push(coat) }
     :muffle => for place in places { @shelf.slots[place].is_muffled = true }
     :rub(dye) => {
-      for place in places { @shelf.slots[place].mug.rub(dye) }
+      @shelf.rub(dye, places)
       is_all = Set.of(places).size == @shelf.slots.size
       @chronicle.record(if is_all { :rub_all(dye) } else { :rub(dye, copy places) })
     }

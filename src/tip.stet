@@ -44,7 +44,7 @@ spec fn end_of_piece(piece: Piece) -> (Int, Int) {
 // Whether all that's been added is one unbroken line from `root`, which may have no length.
 pub spec fn adds_one_line(earlier: Crackle, later: Crackle, root: (Int, Int)) -> Bool {
   (first, pieces) = (earlier.pieces.size, later.pieces)
-  earlier.pieces.is_prefix_of(pieces) and every at in first..pieces.size {
+  later.has_grown_from(earlier) and every at in first..pieces.size {
     (pieces[at].x, pieces[at].y) == if at == first { root } else { end_of_piece(pieces[at - 1]) }
   }
 }
