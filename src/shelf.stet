@@ -69,9 +69,35 @@ pub spec fn Shelf.has_grown_from(self, earlier: Shelf) -> Bool {
   }
 }
 
+pub spec fn Shelf.has_cracked_since(self, earlier: Shelf, place: Int) -> Bool {
+  0 <= place < min(@slots.size, earlier.slots.size)
+    and @slots[place].mug.crackle.pieces.size > earlier.slots[place].mug.crackle.pieces.size
+}
+
+// Whether the chain says that the mug in this place cracked.
+pub spec fn has_cracked(chain: [Link], place: Place) -> Bool {
+  any link in chain { link.place == place and link.outcome == :cracked }
+}
+
 // Lets a mishap happen to one mug, and returns all that came of it, in order.
 pub fn Shelf.suffer(edit self, mishap: Mishap, place: Place) -> List<Link> {
   claim @has_grown_from(old self)
+
+  // The chain runs away from the window, and says "cracked" of just the mugs that gained a crack.
+  claim result.size > 0 and every at, link in result { link.place == place + at }
+  claim every each: Place {
+    has_cracked(result, each) == @has_cracked_since(old self, each)
+  }
+
+  // A handle reaches the end of the shelf. A ping only goes from a mug that cracked to one that
+  // isn't muffled.
+  claim if mishap is :sneeze and (old @slots)[place].has_handle {
+    place + result.size == @slots.size and not @slots[place].has_handle
+  } else {
+    every at in 1..result.size {
+      result[at - 1].outcome == :cracked and not (old @slots)[place + at].is_muffled
+    }
+  }
 
   match mishap {
     :window => @strike_and_ping(:draft, :draft, draft_loss, place)

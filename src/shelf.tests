@@ -42,6 +42,24 @@ test "a sneeze fires the handle down the whole shelf, but only once" {
   expect shelf.suffer(:sneeze, 1)[0].cause == :bare_sneeze
 }
 
+test "a handle flies past a cold mug, and a second sneeze is just a tap" {
+  var shelf = shelf_of(3)
+  expect shelf.slots[1].mug.strike(:shiver, 100)
+  expect shelf.suffer(:sneeze, 0).map(link => link.outcome) == [:cracked, :too_cold, :cracked]
+
+  var tapped = copy shelf
+  _ = tapped.suffer(:tap, 0)
+  _ = shelf.suffer(:sneeze, 0)
+  expect shelf.slots[0].mug.crackle.pieces == tapped.slots[0].mug.crackle.pieces
+}
+
+test "a mug is cold after four drafts or seven taps" {
+  (mishap, times) = each((Mishap.window, 4), (Mishap.tap, 7))
+  var shelf = shelf_of(1)
+  for _ in 0..times { expect shelf.suffer(mishap, 0)[0].outcome != :too_cold }
+  expect shelf.suffer(mishap, 0)[0].outcome == :too_cold
+}
+
 type Quarter = Int where 0 <= it < 4
 
 test "the chain names just the mugs that gained cracks" (

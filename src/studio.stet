@@ -6,7 +6,7 @@ import ./crackle
 import ./details { Target }
 import ./script { Action, Block, Script, Seed, Step }
 import ./selvage { Label }
-import ./shelf { Mishap, Place, Shelf }
+import ./shelf { Link, Mishap, Place, Shelf, has_cracked }
 
 const default_seed = 1
 const default_title = "Cloth from Cracking Mugs"
@@ -114,19 +114,81 @@ fn Studio.act(edit self, action: Action, places: [Place]) {
 }
 
 fn Studio.suffer(edit self, mishap: Mishap, places: [Place]) {
+  // A trap goes on waiting just if its mug gained no crack.
+  claim every trap: Trap {
+    @traps.has(trap)
+      == ((old @traps).has(trap) and not @shelf.has_cracked_since(old @shelf, trap.place))
+  }
+
+  // There's one new task for each of the others, and none for a mug that didn't crack.
+  claim (old @agenda).is_prefix_of(@agenda)
+  claim @agenda.size + @traps.size == old @agenda.size + old @traps.size
+  claim every task in @agenda[old @agenda.size..] {
+    task.it is some(place)
+      and @shelf.has_cracked_since(old @shelf, place)
+      and (old @traps).has(Trap { place, block: task.block })
+  }
+
   var sprung = List<Trap>()
   for place in places {
-    chain = @shelf.suffer(mishap, place)
-    for link in chain {
-      if link.outcome != :cracked { continue }
-      sprung.extend(@traps.filter(trap => trap.place == link.place))
-      @traps.retain(trap => trap.place != link.place)
+    invariant @shelf.has_grown_from(old @shelf)
+    invariant every trap: Trap {
+      @traps.has(trap)
+        == ((old @traps).has(trap) and not @shelf.has_cracked_since(old @shelf, trap.place))
     }
 
+    invariant sprung.size + @traps.size == old @traps.size
+    invariant every trap in sprung {
+      (old @traps).has(trap) and @shelf.has_cracked_since(old @shelf, trap.place)
+    }
+
+    spec earlier = @shelf
+    chain = @shelf.suffer(mishap, place)
+    prove every each: Place {
+      has_cracked(chain, each) == @shelf.has_cracked_since(earlier, each)
+    }
+
+    prove every each: Place {
+      @shelf.has_cracked_since(old @shelf, each)
+        == (earlier.has_cracked_since(old @shelf, each) or has_cracked(chain, each))
+    }
+
+    sprung.append(spring(edit @traps, chain))
     @chronicle.record(:chain(chain))
   }
 
   for trap in reverse sprung { @agenda.push(Task { block: trap.block, it: trap.place }) }
+}
+
+// Takes out the traps that this chain springs, and returns them in the order that they sprang.
+fn spring(edit traps: List<Trap>, chain: [Link]) -> List<Trap> {
+  claim every trap: Trap {
+    traps.has(trap) == ((old traps).has(trap) and not has_cracked(chain, trap.place))
+  }
+
+  claim result.size + traps.size == old traps.size
+  claim every trap in result { (old traps).has(trap) and has_cracked(chain, trap.place) }
+
+  var sprung = List<Trap>()
+  for done, link in chain {
+    invariant every trap: Trap {
+      traps.has(trap) == ((old traps).has(trap) and not has_cracked(chain[..done], trap.place))
+    }
+
+    invariant sprung.size + traps.size == old traps.size
+    invariant every trap in sprung { (old traps).has(trap) and has_cracked(chain, trap.place) }
+
+    if link.outcome != :cracked { continue }
+    proof permutation_partition(
+      traps,
+      trap => trap.place == link.place,
+      trap => trap.place != link.place,
+    )
+    sprung.extend(traps.filter(trap => trap.place == link.place))
+    traps.retain(trap => trap.place != link.place)
+  }
+
+  sprung
 }
 
 fn Studio.story(self) -> List<Text> { @chronicle.tell(@shelf.slots.map(slot => slot.name)) }

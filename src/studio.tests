@@ -77,6 +77,27 @@ test "traps spring in the order that their mugs cracked, and can set each other 
     == cloth_of("tap Ann; rub indigo into Ann; rub crimson; drop spoon in Ann; sneeze at Ann")
 }
 
+test "a trap waits while its mug holds, and is never sprung by a cold one" {
+  // With this seed, Bo holds the third time that he's startled.
+  source = """
+    shelve eggcup Ann; shelve eggcup Bo; shelve eggcup Cy; muffle Cy
+    repeat 2 \{ tap Ann }
+    when Bo cracks \{ rub crimson into it }
+    repeat 2 \{ tap Ann }
+    repeat 4 \{ open the window on Cy }
+    when Cy cracks \{ rub indigo }
+    tap Cy
+    """
+  expect perform(script.parse(source), 1).story() == [
+    "[1] Somebody tapped Ann → the ping startled Bo, 2 times over.",
+    "[2] Somebody tapped Ann → the ping startled Bo, who held.",
+    "[3] Somebody tapped Ann → the ping startled Bo.",
+    "[4] In went crimson, for Bo.",
+    "[5] A draft from the window caught Cy, 4 times over.",
+    "[6] Somebody tapped Cy, who was too cold to care.",
+  ]
+}
+
 test "the story has every disaster, in order" {
   lines = """
     mishap fright \{ drop spoon }
