@@ -9,13 +9,24 @@ pub type Event =
   | rub_all(Color)
 
 // An event, and how many times in a row it happened.
-data Entry { event: Event, times: Int }
+data Entry { event: Event, times: Size }
 
 pub type Chronicle { entries: List<Entry> }
 
-pub fn Chronicle.new() -> Chronicle { Chronicle { entries: [] } }
+// All that's been recorded, in order, with each repeat written out.
+pub spec fn Chronicle.events(self) -> [Event] {
+  @entries.flat_map(entry => range_list(0, entry.times).map(_ => entry.event))
+}
+
+pub fn Chronicle.new() -> Chronicle {
+  claim result.events().is_empty()
+
+  Chronicle { entries: [] }
+}
 
 pub fn Chronicle.record(edit self, take event: Event) {
+  claim @events() == (old self).events() + [event]
+
   if edit @entries.last() is some(latest) and latest.event == event {
     latest.times += 1
   } else {

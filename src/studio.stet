@@ -129,6 +129,14 @@ fn Studio.suffer(edit self, mishap: Mishap, places: [Place]) {
       and (old @traps).has(Trap { place, block: task.block })
   }
 
+  // Each mug's chain is recorded, just as it happened, before the next mug's turn.
+  claim Shelf.suffer.calls.size == places.size and Chronicle.record.calls.size == places.size
+  claim before Chronicle.record(_, event) {
+    last Shelf.suffer returned chain
+      and event == :chain(chain)
+      and Chronicle.record.calls.size + 1 == Shelf.suffer.calls.size
+  }
+
   var sprung = List<Trap>()
   for place in places {
     invariant @shelf.has_grown_from(old @shelf)
