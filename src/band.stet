@@ -3,7 +3,7 @@
 // Nothing is cut at the seam. Each layer is drawn once, hanging over the seam where it has to, and
 // is stamped at every turn of the mug before the next layer goes on. So there's no join to show.
 import markup
-import ./crackle { Piece, Width, girth }
+import ./crackle { Crackle, Piece, Width, girth }
 import ./glaze { Patch }
 import ./mug { Mug }
 import ./palette { Color }
@@ -17,12 +17,15 @@ data Layer { drawing: Html, left: Int, right: Int }
 // No piece of crack, with its width, hangs further than this over the seam.
 const overhang = 200
 
+claim every piece: Piece { piece.dx.abs() + piece.width / 2 < overhang }
+
 pub fn draw(mug: Mug, place: Int, turns: Turns) -> Html {
   (length, height) = (turns * girth, mug.glaze.height)
   var definitions = List<Html>(), stamps = List<Html>()
   for index, layer in glaze_layers(mug) + crack_layers(mug) {
     definitions.push("<g id=\"mug{place}-{index}\">{layer.drawing}</g>\n")
-    for turn in -layer.right.floor_div(girth)..turns - layer.left.floor_div(girth) {
+    (first, end) = turns_in_view(layer, turns)
+    for turn in first..end {
       stamps.push("<use href=\"#mug{place}-{index}\" x=\"{turn * girth}\"/>")
     }
   }
@@ -35,6 +38,18 @@ pub fn draw(mug: Mug, place: Int, turns: Turns) -> Html {
     </svg>
 
     """
+}
+
+// The first turn at which to stamp a layer, and the one after the last.
+fn turns_in_view(layer: Layer, turns: Turns) -> (Int, Int) {
+  // No turn is left out that would put any of the layer on the cloth, even from beyond its ends.
+  claim every turn: Int {
+    if layer.right + turn * girth >= 0 and layer.left + turn * girth < turns * girth {
+      result.0 <= turn < result.1
+    }
+  }
+
+  (-layer.right.floor_div(girth), turns - layer.left.floor_div(girth))
 }
 
 fn glaze_layers(mug: Mug) -> List<Layer> {
@@ -65,17 +80,47 @@ fn glaze_layers(mug: Mug) -> List<Layer> {
 // One layer for each rub of dye. The oldest is on top, so each crack ends beneath the one that
 // stopped it.
 fn crack_layers(mug: Mug) -> List<Layer> {
-  var layers = List<Layer>(), end = mug.crackle.pieces.size
+  generations(mug.crackle).map(generation => {
+    pieces = mug.crackle.pieces[generation.start..generation.end]
+    drawing = draw_cracks(pieces, generation.dye, mug.clay)
+    Layer { drawing, left: -overhang, right: girth + overhang }
+  })
+}
+
+// The pieces from `start` up to `end`, which all have one dye.
+data Generation { start: Size, end: Size, dye: Color? }
+
+fn generations(crackle: Crackle) -> List<Generation> {
+  // From the newest to the oldest, they take in every piece, once.
+  claim reaches_back_to(result, crackle, 0)
+
+  // Each piece is given its own dye.
+  claim every generation in result { has_its_dye(generation, crackle) }
+
+  var found = List<Generation>(), end = crackle.pieces.size
   while end > 0 {
-    dye = mug.crackle.dye(end - 1)
+    invariant reaches_back_to(found, crackle, end)
+    invariant every generation in found { has_its_dye(generation, crackle) }
+
+    dye = crackle.dye(end - 1)
     var start = end - 1
-    while start > 0 and mug.crackle.dye(start - 1) == dye { start -= 1 }
-    drawing = draw_cracks(mug.crackle.pieces[start..end], dye, mug.clay)
-    layers.push(Layer { drawing, left: -overhang, right: girth + overhang })
+    while start > 0 and crackle.dye(start - 1) == dye { start -= 1 }
+    found.push(Generation { start, end, dye })
     end = start
   }
 
-  layers
+  found
+}
+
+spec fn reaches_back_to(found: [Generation], crackle: Crackle, oldest: Int) -> Bool {
+  oldest == (found.last()?.start else crackle.pieces.size) and every at, generation in found {
+    generation.start < generation.end
+      and generation.end == if at == 0 { crackle.pieces.size } else { found[at - 1].start }
+  }
+}
+
+spec fn has_its_dye(generation: Generation, crackle: Crackle) -> Bool {
+  every at in generation.start..generation.end { crackle.dye(at) == generation.dye }
 }
 
 // A path's text so far, and where it has left the pen.

@@ -29,6 +29,32 @@ test "each generation of cracks has its own dye, with the oldest on top" {
   expect first.drawing.text().contains(Color.crimson.hex)
 }
 
+test "the clay is printed first, then each coat in turn, and then the cracks on top" {
+  var mug = Mug(:cream, 800, random.new(1))
+  mug.glaze.coats.push(Coat { motif: :spot, tint: :indigo })
+  expect mug.strike(:shiver, 30)
+  mug.rub(:crimson)
+  mug.glaze.coats.push(Coat { motif: :leaf, tint: :marigold })
+  (definitions, some(picture)) = draw(mug, 0, 2).text().cut_text("</defs>") else panic("no defs")
+
+  var inks = List<Color>()
+  for stamp in picture.split_text("<use href=\"#").list()[1..] {
+    layer = definitions.cut_text("id=\"{stamp.cut('"').0}\"").1 else panic("no such layer")
+    inks.extend(Color.all.filter(color => layer.cut('\n').0.contains(color.hex)))
+  }
+
+  inks.dedup()
+  expect picture.cut_text("<use").0.contains(Color.cream.hex)
+  expect inks == [:indigo, :marigold, :crimson]
+}
+
+test "a bare crack stands out from any clay" {
+  clay = each(Color.all)
+  svg = draw_cracks([Piece { x: 0, y: 0, dx: 1, dy: 1, width: 40 }], none, clay).into_text()
+  ink: Color = if clay is :indigo | :crimson { :cream } else { :indigo }
+  expect svg.contains("stroke=\"{ink.hex}\"") and svg.contains(`stroke-width="6"`)
+}
+
 test "glaze that hangs over the seam is stamped in from beyond both ends of the cloth" {
   var mug = Mug(:cream, 4000, random.new(1))
   mug.glaze.coats.push(Coat { motif: :fan, tint: :indigo, size: 200 })  // From -4,400 to 8,400.
