@@ -1,0 +1,124 @@
+"""Runs the built program, and reads its SVG as a viewer would. The other scripts import this."""
+import collections
+import functools
+import itertools
+import math
+import os
+import re
+import subprocess
+import xml.etree.ElementTree as tree
+
+GIRTH = 4000
+COLORS = {"#1b2563": "indigo", "#f5a915": "marigold", "#b8172f": "crimson", "#f8eed6": "cream"}
+
+# Anything else might hide or move a mark without this viewer's knowing, so it's refused.
+ATTRIBUTES = set("""
+    id href x y width height viewBox transform d cx cy r fill stroke stroke-width stroke-opacity
+    stroke-linecap stroke-linejoin font-family font-size font-weight""".split())
+
+Box = collections.namedtuple("Box", "left top right bottom")
+
+
+class Mark:
+    """One thing that's painted: a "rect", a "glaze" or a "crack". `clip` is the band it's in."""
+
+    def __init__(self, kind, color, points, width, clip):
+        self.kind, self.color, self.points, self.width, self.clip = kind, color, points, width, clip
+        xs, ys = zip(*points)
+        edge = width / 2
+        self.box = Box(min(xs) - edge, min(ys) - edge, max(xs) + edge, max(ys) + edge)
+
+    def segments(self):
+        closing = [] if self.kind == "crack" else self.points[:1]
+        return zip(self.points, self.points[1:] + closing)
+
+    def covers(self, x, y):
+        if not (is_within(self.box, x, y) and is_within(self.clip, x, y)):
+            return False
+        if self.kind != "crack" and sum(winding(x, y, *side) for side in self.segments()) != 0:
+            return True
+        return any(distance(x, y, *side) <= self.width / 2 for side in self.segments())
+
+
+def is_within(box, x, y):
+    return box.left <= x < box.right and box.top <= y < box.bottom
+
+
+def winding(x, y, start, end):
+    (ax, ay), (bx, by) = start, end
+    if (ay <= y) == (by <= y) or ax + (bx - ax) * (y - ay) / (by - ay) <= x:
+        return 0
+    return 1 if ay < by else -1
+
+
+def distance(x, y, start, end):
+    (ax, ay), (dx, dy) = start, (end[0] - start[0], end[1] - start[1])
+    share = max(0, min(1, ((x - ax) * dx + (y - ay) * dy) / (dx * dx + dy * dy or 1)))
+    return math.hypot(ax + share * dx - x, ay + share * dy - y)
+
+
+@functools.cache
+def lines_of(path):
+    assert re.fullmatch(r"(M[-\d ]+(z|l[-\d ]+))+", path), path
+    lines = []
+    for line in path.split("M")[1:]:
+        numbers = list(map(int, re.findall(r"-?\d+", line)))
+        xs, ys = numbers[::2], numbers[1::2]
+        if "l" in line:
+            xs, ys = itertools.accumulate(xs), itertools.accumulate(ys)
+        lines.append(list(zip(xs, ys, strict=True)))
+    return lines
+
+
+class Cloth:
+    """`marks` are in the order that they're painted, and `bands` go down the cloth."""
+
+    def __init__(self, script, turns, seed=1):
+        command = [os.environ["PROGRAM"], "-", "--turns", str(turns), "--seed", str(seed)]
+        ran = subprocess.run(command, input=script.encode(), stdout=subprocess.PIPE, check=True)
+        self.svg = ran.stdout
+        self.marks, self.bands, self.texts, self.title = [], [], [], None
+        root = tree.fromstring(self.svg)
+        self.ids = {element.get("id"): element for element in root.iter()}
+        self.box = Box(*map(int, root.get("viewBox").split()))
+        for child in root:
+            self.paint(child, 0, 0, {}, self.box)
+
+    def paint(self, element, x, y, inherited, clip):
+        assert set(element.attrib) <= ATTRIBUTES, element.attrib
+        tag, style = element.tag.split("}")[1], {**inherited, **element.attrib}
+        move = re.fullmatch(r"translate\((\d+) (\d+)\)", element.get("transform", "translate(0 0)"))
+        x += int(element.get("x", 0)) + int(move[1])
+        y += int(element.get("y", 0)) + int(move[2])
+        right, bottom = x + int(element.get("width", 0)), y + int(element.get("height", 0))
+        if tag == "svg":
+            clip = Box(x, y, right, bottom)
+            self.bands.append(clip)
+
+        if tag in ("svg", "g", "use"):
+            for child in [self.ids[element.get("href")[1:]]] if tag == "use" else element:
+                self.paint(child, x, y, style, clip)
+        elif tag == "rect":
+            corners = [(x, y), (right, y), (right, bottom), (x, bottom)]
+            self.marks.append(Mark("rect", COLORS[style["fill"]], corners, 0, clip))
+        elif tag == "path":
+            kind = "crack" if style["fill"] == "none" else "glaze"
+            assert style["fill"] in ("none", style["stroke"]), "glaze has no outline"
+            opacity = float(style.get("stroke-opacity", 1))
+            assert opacity > 0
+            color = COLORS[style["stroke"]] if opacity == 1 else "bare"
+            for line in lines_of(element.get("d")):
+                points = [(x + across, y + down) for across, down in line]
+                self.marks.append(Mark(kind, color, points, int(style["stroke-width"]), clip))
+        elif tag == "text":
+            self.texts.append((x, y, element.text))
+        elif tag == "title":
+            self.title = element.text
+        else:
+            assert tag in ("defs", "circle"), tag
+
+    def marks_in(self, band, kind):
+        return [mark for mark in self.marks if mark.clip == band and mark.kind == kind]
+
+    def top_mark(self, x, y):
+        return next(mark for mark in reversed(self.marks) if mark.covers(x, y))
