@@ -41,3 +41,16 @@ test "the sides that are drawn are the edge that cracks feel" {
     }
   }
 }
+
+test "each wave starts where the last one ended, and the last meets the first" (coat: Coat) {
+  glaze = Glaze { height: 3000, coats: [Coat { ..coat, motif: :wave, tilt: 0 }] }
+  for place in 0..coat.copies {
+    left = glaze.sides(Patch { coat: 0, place })
+    right = glaze.sides(Patch { coat: 0, place: (place + 1) % coat.copies })
+    seam = if place == coat.copies - 1 { F64(girth) } else { 0.0 }
+
+    // The top side runs to the right, and the bottom one back again.
+    expect left[0][points_per_side].distance_to(right[0][0].moved(0.0, seam)) < 1e-6
+    expect left[1][0].distance_to(right[1][points_per_side].moved(0.0, seam)) < 1e-6
+  }
+}

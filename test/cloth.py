@@ -1,14 +1,13 @@
 #!/usr/bin/env python3
 """Reads the built program's SVG as a viewer would, and checks the lines that it really draws."""
 import collections
-import os
-import re
-import subprocess
-import xml.etree.ElementTree as tree
+import pathlib
+import random
 
-GIRTH = 4000
+from viewer import COLORS, GIRTH, Cloth
+
 TURNS = 3
-SVG = "{http://www.w3.org/2000/svg}"
+SHOWPIECES = sorted((pathlib.Path(__file__).resolve().parent.parent / "showpieces").glob("*.mugs"))
 
 # Every motif lies across the seam, and every kind of blow lands on it.
 SCRIPT = """
@@ -26,25 +25,26 @@ tap all
 """
 
 
-def print_cloth(seed):
-    command = [os.environ["PROGRAM"], "-", "--turns", str(TURNS), "--seed", str(seed)]
-    return subprocess.run(command, input=SCRIPT.encode(), stdout=subprocess.PIPE, check=True).stdout
+def random_script(rng):
+    def number(low, high):
+        return rng.choice([low, high, rng.randint(low, high), rng.randint(low, high)])
+
+    lines = [f"shelve {rng.choice(['eggcup', 'cup', 'mug', 'tankard'])} Ann"]
+    for _ in range(3):
+        motif = rng.choice(["spots", "fans", "spirals", "leaves", "waves"])
+        lines += [
+            f"paint Ann with {rng.choice([1, 2, 3, 7, 50])} {rng.choice(list(COLORS.values()))}"
+            f" {rng.choice(['thick', 'thick', 'thin'])} {motif}, size {number(1, 200)},"
+            f" up {number(0, 100)}, turn {number(0, 100)}"
+            + ("" if motif == "waves" else f", tilt {number(0, 360)}"),
+            rng.choice(["tap", "open window", "sneeze", f"drop spoon, turn {number(0, 100)}"]),
+            rng.choice(["", f"rub {rng.choice(list(COLORS.values()))}"]),
+        ]
+    return "\n".join(lines)
 
 
-def segments_of(path, shift):
-    for line in path.split("M")[1:]:
-        x, y, *steps = map(int, re.findall(r"-?\d+", line))
-        x += shift
-        for dx, dy in zip(steps[::2], steps[1::2]):
-            yield (x, y), (x + dx, y + dy)
-            x, y = x + dx, y + dy
-
-
-def cracks_of(band):
-    layers = {layer.get("id"): layer for layer in band.find(SVG + "defs")}
-    for stamp in band.findall(SVG + "use"):
-        for path in layers[stamp.get("href")[1:]].findall(f"{SVG}g/{SVG}path"):
-            yield from segments_of(path.get("d"), int(stamp.get("x")))
+def cracks_of(cloth, band):
+    return [piece for mark in cloth.marks_in(band, "crack") for piece in mark.segments()]
 
 
 def straddles(line, other):
@@ -63,7 +63,7 @@ def check_no_crossing(cracks):
             squares[square].append(crack)
 
 
-def check_seams(cracks):
+def check_seams(cracks, at_least):
     """The same cracks pass over each seam, and over the cloth's two cut ends."""
     seams = [
         sorted(
@@ -73,18 +73,51 @@ def check_seams(cracks):
         )
         for seam in range(0, TURNS * GIRTH + 1, GIRTH)
     ]
-    assert len(seams[0]) >= 3 and all(seam == seams[0] for seam in seams), seams
+    assert len(seams[0]) >= at_least and all(seam == seams[0] for seam in seams), seams
+
+
+def check_turns(cloth, band):
+    """Each turn of the mug shows the same glaze and cracks, in the same colors and layers."""
+    assert (band.left, band.right) == (0, TURNS * GIRTH) == (cloth.box.left, cloth.box.right)
+    marks = [mark for mark in cloth.marks if mark.clip == band]
+    kinds = [mark.kind for mark in marks]
+    assert kinds == sorted(kinds, key=["rect", "glaze", "crack"].index), "a layer is out of order"
+    assert marks[0].box == band, "the clay doesn't fill the band"
+
+    turns = [
+        [
+            (mark.kind, mark.color, mark.width, [(x - seam, y) for x, y in mark.points])
+            for mark in marks[1:]
+            if mark.box.right > seam and mark.box.left < seam + GIRTH
+        ]
+        for seam in range(0, TURNS * GIRTH, GIRTH)
+    ]
+    assert all(turn == turns[0] for turn in turns), "the turns differ"
+
+
+def check_cloth(cloth, mugs, cracks_per_seam):
+    for band in cloth.bands[:mugs]:
+        cracks = cracks_of(cloth, band)
+        check_no_crossing(cracks)
+        check_seams(cracks, cracks_per_seam)
+        check_turns(cloth, band)
 
 
 for seed in (1, 2):
-    svg = print_cloth(seed)
-    assert svg == print_cloth(seed)
-    cloth = tree.fromstring(svg)
-    assert cloth.find(SVG + "title").text == "<Seams> & \u8336"
-    bands = cloth.findall(f"{SVG}defs/{SVG}svg")
-    assert len(bands) == 3
-    for band in bands:
-        cracks = list(cracks_of(band))
-        assert len(cracks) > 1000 * TURNS
-        check_no_crossing(cracks)
-        check_seams(cracks)
+    cloth = Cloth(SCRIPT, TURNS, seed)
+    assert cloth.svg == Cloth(SCRIPT, TURNS, seed).svg
+    assert cloth.title == "<Seams> & \u8336"
+    assert len(cloth.bands) == 3
+    assert all(len(cracks_of(cloth, band)) > 1000 * TURNS for band in cloth.bands)
+    check_cloth(cloth, 3, cracks_per_seam=3)
+
+assert SHOWPIECES
+for path in SHOWPIECES:
+    print(path.name)
+    script = path.read_text()
+    check_cloth(Cloth(script, TURNS), script.count("\nshelve "), cracks_per_seam=0)
+
+for seed in range(16):
+    script = random_script(random.Random(seed))
+    print(script)
+    check_cloth(Cloth(script, TURNS, seed), 1, cracks_per_seam=0)
