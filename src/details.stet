@@ -122,6 +122,8 @@ pub fn Details.number(self, kind: Kind, low: Int, high: Int) -> Int? {
     if result is some(number) { low <= number <= high }
   }
 
+  claim if succeeds { (result is not none) == @given.has(kind) }
+
   word = try @given.get(kind)
   if word.key.trim_suffix("%").to_int() is some(number) and low <= number <= high { return number }
   fail word.complaint(:bad_number(word.text, low, high))

@@ -27,6 +27,15 @@ fn read_script(script: Path?, out: Path?) -> List<u8> {
 }
 
 fn main() -> u8 {
+  // Nothing is saved until the whole cloth is made, so a faulty script can't spoil an older one.
+  claim before io.save_or_print(_) { studio.print_cloth returned _ }
+  claim never uses files except [files.read, io.save_or_print]
+
+  // A faulty script is explained, and neither it nor a lost cloth is taken for success.
+  claim if studio.print_cloth failed _ { result == 1 }
+  claim not studio.print_cloth failed _ or (potter.explain called and io.print_error called)
+  claim if io.save_or_print failed _ { result == 3 }
+
   options = cli.read<Options>("mugcloth") catch e { return cli.report(e) }
   source = read_script(options.script.path(), options.out?.path()) catch e {
     return match e {

@@ -5,7 +5,7 @@ import ./palette { Color }
 import ./vocabulary { Setting, Verb }
 
 // Where something is in the script. Both count from 1, and columns count characters.
-pub data Spot { line: Int, column: Int }
+pub data Spot { line: Int, column: Int } where line >= 1 and column >= 1
 
 pub type Trouble =
   | not_text
@@ -96,6 +96,8 @@ const gestures: List<Text> = [
 
 // Quotes the faulty line, points at the fault, and says what to do.
 pub fn explain(complaint: Complaint, file_name: Str, source: [u8]) -> Text {
+  claim never panics
+
   Spot { line, column } = complaint.spot
   var report = "{file_name}:{line}:{column}: The potter {gestures[line % gestures.size]}.\n"
   if source.utf8_lossy().trim_prefix("\u{feff}").lines().get(line - 1) is some(text) {

@@ -2,6 +2,7 @@
 import unicode
 import ./details { Details, Kind, Named, Target }
 import ./glaze { Coat }
+import ./motif { Motif }
 import ./mug { Aim }
 import ./palette { Color }
 import ./potter { Complaint, Spot }
@@ -45,6 +46,9 @@ type Parser {
 }
 
 pub fn parse(source: [u8]) -> Script {
+  // Whatever the bytes are, they're read or refused.
+  claim never panics
+
   var parser = Parser {}
   for sentence in words.split(source) { parser.read(sentence) }
   if parser.open.last() is some(open) {
@@ -95,8 +99,9 @@ fn Parser.read_verb(edit self, verb: Verb, sentence: Sentence) {
     }
     :shelve => @shelve(sentence)
     :paint => {
-      given = @details(sentence, verb, coat_details, needed: [:mugs, :motif])
-      @act(first, :paint(coat_from(given)), given)
+      given = @details(sentence, verb, coat_details, needed: [:mugs])
+      motif = given.motif else fail first.complaint(:missing(Kind.motif.label, verb))
+      @act(first, :paint(coat_from(motif, given)), given)
     }
     :muffle => @act(first, :muffle, @details(sentence, verb, [:mugs], needed: [:mugs]))
     :open =>
@@ -142,6 +147,8 @@ fn Parser.details(
 }
 
 fn Parser.only_number(self, sentence: Sentence, verb: Verb) -> Int {
+  claim if succeeds { result >= 0 }
+
   @details(sentence, verb, [:number]).number(:number, 0, Int.max_value())
     else fail sentence[0].complaint(:missing("a number", verb))
 }
@@ -158,14 +165,12 @@ const coat_details: List<Kind> = [
   :tilt,
 ]
 
-fn coat_from(given: Details) -> Coat {
-  plain = Coat { motif: given.motif else panic("a pattern is one of the needed details") }
-  if plain.motif == :wave and given.given.get(:tilt) is some(word) {
-    fail word.complaint(:tilted_wave)
-  }
+fn coat_from(motif: Motif, given: Details) -> Coat {
+  plain = Coat { motif }
+  if motif == :wave and given.given.get(:tilt) is some(word) { fail word.complaint(:tilted_wave) }
 
   Coat {
-    motif: plain.motif,
+    motif,
     thickness: given.thickness else plain.thickness,
     tint: given.color,
     copies: given.number(:number, 1, 50) else plain.copies,
@@ -185,13 +190,13 @@ fn Parser.shelve(edit self, sentence: Sentence) {
 
 // The name that a sentence gives to something, which is its last word.
 fn Parser.new_name(self, sentence: Sentence, verb: Verb) -> Word {
+  claim if succeeds { sentence.size > 1 }
+
   name = sentence[sentence.size - 1]
   if sentence.size == 1 { fail name.complaint(:missing("a name", verb)) }
   if meanings.has(name.key) { fail name.complaint(:reserved_name(name.text, verb)) }
-  if name.is_quoted() or not unicode.is_letter(name.text.char_list()[0]) {
-    fail name.complaint(:bad_name)
-  }
-
+  starts_with_letter = name.text.char_list().first() is some(char) and unicode.is_letter(char)
+  if name.is_quoted() or not starts_with_letter { fail name.complaint(:bad_name) }
   if @mugs.has(name.key) or @mishaps.has(name.key) { fail name.complaint(:name_taken(name.text)) }
   name
 }

@@ -81,3 +81,26 @@ test "each fault in a block is found on its line" {
     spot: Spot { line: 2, .. },
   }
 }
+
+test "the potter's advice fits the fault" {
+  (line, advice) = each(
+    ("title \"A\"; title \"B\"", "This cloth has a title already."),
+    ("paint Otto with thick thin spots", "You've given me a thickness already."),
+    ("paint Otto with waves, tilt 5", "Tilt a wave and it won't meet itself"),
+    ("drop a spoon, turn 101", "'101'. I see. I need a whole number here, from 0 to 100."),
+    ("seed -1", "'-1'. I see. I need a whole number here, 0 or more."),
+    ("shelve a cup", "I need 'cup' for my work. It goes like this: shelve"),
+    ("shelve 7up", "A name is one word"),
+    ("when Otto cracks", "That goes between braces. It goes like this: when"),
+    ("mishap oops \{}; oops indigo", "with 'indigo' here? Just tell me which mugs."),
+  )
+  source = shelved + line
+  _ = parse(source) catch complaint {
+    explanation = potter.explain(complaint, "x", source).lines().map(part => "{part}")
+    expect explanation[0].starts_with("x:3:") and explanation[1] == "    {line}"
+    expect explanation[3].contains(advice)
+    return
+  }
+
+  panic("the script was accepted")
+}

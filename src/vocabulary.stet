@@ -77,8 +77,14 @@ fn edits(typed: Str, meant: Str) -> Int {
   (from, to) = (typed.lower_ascii().char_list(), meant.lower_ascii().char_list())
   var earlier = List<Int>(), previous = List.filled_by(to.size + 1, count => Int(count))
   for i, letter in from {
+    invariant previous.size == to.size + 1 and (i == 0 or earlier.size == to.size + 1)
+    invariant every count in previous { count <= i + to.size }
+    invariant every count in earlier { count <= i + to.size }
+
     var row: List<Int> = [i + 1]
     for j, other in to {
+      invariant row.size == j + 1 and every count in row { count <= i + 1 + j }
+
       var best =
         min(min(row[j], previous[j + 1]) + 1, previous[j] + (if letter == other { 0 } else { 1 }))
       if i > 0 and j > 0 and letter == to[j - 1] and from[i - 1] == other {
