@@ -19,8 +19,14 @@ Options is cli.Cli {
 }
 
 fn read_script(script: Path?, out: Path?) -> List<u8> {
-  if script is some(input) and out is some(output) and io.is_same_file(input, output) {
-    fail cli.invalid("mugcloth", "--out would overwrite the script")
+  overwrite = cli.invalid("mugcloth", "--out would overwrite the script")
+  if out is some(output) {
+    if script is some(input) {
+      if io.is_same_file(input, output) { fail overwrite }
+    } else if io.open_stdin() is some(redirected) {
+      if io.stat(output) is some(saved) and saved.is_same_file(redirected.stat()) { fail overwrite }
+      return redirected.read_all()
+    }
   }
 
   io.reader_or_stdin(script).read_all()

@@ -24,6 +24,19 @@ expect_exit 0 "$PROGRAM" - < good.mugs
 expect_text out '</svg>'
 cmp saved.svg out
 
+expect_exit 0 "$PROGRAM" - -o redirected.svg < good.mugs
+cmp saved.svg redirected.svg
+cat good.mugs | expect_exit 0 "$PROGRAM" - -o piped.svg
+cmp saved.svg piped.svg
+
+# The script is never overwritten, whether it comes by another name or on standard input.
+cp good.mugs kept.mugs
+ln -s good.mugs link.svg
+expect_exit 2 "$PROGRAM" good.mugs -o link.svg
+expect_exit 2 "$PROGRAM" - -o good.mugs < good.mugs
+expect_text err 'would overwrite the script'
+cmp good.mugs kept.mugs
+
 printf 'shelve Otto\nsnezee\n' > bad.mugs
 expect_exit 1 "$PROGRAM" bad.mugs
 expect_text err "bad.mugs:2:1: The potter"
