@@ -14,6 +14,39 @@ test "pieces that join are one line, which carries on from the other side of the
       + `<path stroke-width="4" d="M20 40l-3 30"/></g>`
 }
 
+// The pieces that a drawing's paths would put on the mug.
+fn pieces_drawn(svg: Str) -> List<Piece> {
+  var pieces = List<Piece>()
+  for path in svg.split_text("<path stroke-width=\"").list()[1..] {
+    [stroke_width, _, lines, ..] = path.split('"').list() else panic("a path has no lines")
+    width = stroke_width.to_int() else panic("a width isn't a number")
+    for line in lines.split('M').list()[1..] {
+      numbers = line.replace("l", " ").words().map(word => word.to_int() else panic("no number"))
+      var x = numbers[0], y = numbers[1]
+      for step in numbers[2..].chunks(2) {
+        pieces.push(Piece { x, y, dx: step[0], dy: step[1], width })
+        x += step[0]
+        y += step[1]
+      }
+    }
+  }
+
+  pieces
+}
+
+test "the band draws each piece of crack once, in its place and at its width" (seed: u8) {
+  var mug = Mug(:cream, 300, random.new(seed))
+  mug.glaze.coats.push(Coat { motif: :wave, copies: 3 })
+  for dye in [Color.crimson, Color.indigo, Color.crimson] {
+    _ = mug.strike(:draft, 25)
+    mug.rub(dye)
+  }
+
+  drawn = pieces_drawn(draw(mug, 0, 1).text())
+  expect drawn.size == mug.crackle.pieces.size > 0
+  expect Set.of(drawn) == Set.of(mug.crackle.pieces)
+}
+
 test "each generation of cracks has its own dye, with the oldest on top" {
   var mug = Mug(:cream, 800, random.new(1))
   mug.glaze.coats.push(Coat { motif: :spot, copies: 4 })

@@ -17,6 +17,7 @@ ATTRIBUTES = set("""
     stroke-linecap stroke-linejoin font-family font-size font-weight""".split())
 
 Box = collections.namedtuple("Box", "left top right bottom")
+Line = collections.namedtuple("Line", "x y size text")
 
 
 class Mark:
@@ -111,7 +112,7 @@ class Cloth:
                 points = [(x + across, y + down) for across, down in line]
                 self.marks.append(Mark(kind, color, points, int(style["stroke-width"]), clip))
         elif tag == "text":
-            self.texts.append((x, y, element.text))
+            self.texts.append(Line(x, y, int(style["font-size"]), element.text))
         elif tag == "title":
             self.title = element.text
         else:
