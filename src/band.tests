@@ -81,6 +81,13 @@ test "the clay is printed first, then each coat in turn, and then the cracks on 
   expect inks == [:indigo, :marigold, :crimson]
 }
 
+test "a band is the color of its mug's clay" {
+  clay = each(Color.all)
+  expect draw(Mug(clay, 800, random.new(1)), 0, 2)
+    .text()
+    .contains("<rect width=\"8000\" height=\"800\" fill=\"{clay.hex}\"/>")
+}
+
 test "a bare crack stands out from any clay" {
   clay = each(Color.all)
   svg = draw_cracks([Piece { x: 0, y: 0, dx: 1, dy: 1, width: 40 }], none, clay).into_text()

@@ -42,6 +42,17 @@ test "the sides that are drawn are the edge that cracks feel" {
   }
 }
 
+test "cracks feel all of every copy, even where it reaches past its neighbors" {
+  motif = each(Motif.spot, Motif.fan, Motif.spiral, Motif.leaf)
+  glaze = Glaze { height: 2000, coats: [Coat { motif, copies: 9, tilt: 40 }] }
+  for side in glaze.sides(Patch { coat: 0, place: each(0, 8) }) {
+    for step in 5..points_per_side by 10 {
+      inward = side[step - 1].angle_to(side[step + 1]) + pi / 2.0
+      expect glaze.surface(side[step].moved(inward, 2.0)).thickness == :thick
+    }
+  }
+}
+
 test "each wave starts where the last one ended, and the last meets the first" (coat: Coat) {
   glaze = Glaze { height: 3000, coats: [Coat { ..coat, motif: :wave, tilt: 0 }] }
   for place in 0..coat.copies {

@@ -99,3 +99,15 @@ test "a crack that races through the glaze ends at the older ones on each side" 
   mug.split(Point { x: 2000.0, y: 600.0 }, 0.0, :curling(0.0))
   expect span_of(mug.crackle.pieces[older..]) == (1801, 2199)
 }
+
+test "thick glaze cracks round its edge, unless that's under a later coat" {
+  spot = Coat { motif: :spot, size: 50 }  // Its radius is 300.
+  var bare = painted([spot]), buried = painted([spot, Coat { motif: :spot, thickness: :thin }])
+  bare.crack_edges()
+  buried.crack_edges()
+  expect buried.crackle.pieces.is_empty()
+  expect bare.crackle.pieces.size > 50
+  for piece in bare.crackle.pieces {
+    expect 280.0 < F64(piece.x - 2000).hypot(F64(piece.y - 600)) < 301.0
+  }
+}
