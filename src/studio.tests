@@ -1,3 +1,5 @@
+import codec
+import sha256
 import ./palette { Color }
 import ./potter
 
@@ -139,6 +141,20 @@ test "every showpiece prints, with cracks on every mug and dye in every crack" {
     crackle = slot.mug.crackle
     expect crackle.pieces.size > 100 and crackle.dye(crackle.pieces.size - 1) is not none
   }
+}
+
+// Somebody may have kept a seed for its cloth. If a change is meant to alter the cloth, look at the
+// showpieces again, and put their new digests here.
+test "each showpiece prints the cloth that it always has, byte for byte" {
+  (file, digest) = each(
+    ("bare-bones.mugs", "70ffda13ca13acf5"),
+    ("first-crack.mugs", "be38325a062ad56f"),
+    ("market-day.mugs", "bb6f3faf1fdac10f"),
+    ("night-draft.mugs", "e98886848b9a1def"),
+    ("one-sneeze.mugs", "a4cb6e389d505a16"),
+  )
+  (_, source) = showpieces.first_where(showpiece => showpiece.0 == file) else panic("no such file")
+  expect codec.hex(sha256.sha256(print_cloth(source, none, 4))[..8]) == digest
 }
 
 // Scraps of script, which make sense in some orders and not in others.
