@@ -4,6 +4,7 @@ import ./chronicle { Chronicle, Event }
 import ./cloth
 import ./crackle
 import ./details { Target }
+import ./mug
 import ./script { Action, Block, Script, Seed, Step }
 import ./selvage { Label }
 import ./shelf { Link, Mishap, Place, Shelf, has_cracked }
@@ -14,6 +15,8 @@ const default_title = "Cloth from Cracking Mugs"
 // Returns the SVG. It can reach no clock, file or source of chance, so only its arguments decide
 // what the cloth looks like. A seed that's given here overrides the script's.
 pub fn print_cloth(source: [u8], seed: Seed?, turns: Turns) -> Text uses nothing {
+  // The claims about cracks and dye are on these two, and there's no way round them.
+  claim never uses crackle.Crackle.add except [mug.Mug.strike]
   claim never uses crackle.Crackle.rub except [Studio.act]
 
   parsed = script.parse(source)
