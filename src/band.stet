@@ -99,6 +99,7 @@ fn generations(crackle: Crackle) -> List<Generation> {
 
   var found = List<Generation>(), end = crackle.pieces.size
   while end > 0 {
+    // What's been found so far takes in the pieces from `end` on.
     invariant reaches_back_to(found, crackle, end)
     invariant every generation in found { has_its_dye(generation, crackle) }
 

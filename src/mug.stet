@@ -138,7 +138,6 @@ fn Mug.follow_edge(
 
   var at = start, index = first + way
   while 0 <= index < side.size and not @is_buried(patch, side, index) {
-    invariant tip.adds_one_line(old @crackle, @crackle, root)
     invariant tip.end_of_line(old @crackle, @crackle, root) == tip.wrapped(at, @glaze.height)
 
     next = side[index].moved(inward(side, index), inset)

@@ -44,11 +44,7 @@ pub fn Shelf.add(edit self, name: Str, vessel: Vessel, clay: Color) {
 pub fn Shelf.rub(edit self, dye: Color, places: [Place]) {
   claim @is_rubbed_from(old self, dye, places)
 
-  for done, place in places {
-    invariant @is_rubbed_from(old self, dye, places[..done])
-
-    @slots[place].mug.rub(dye)
-  }
+  for place in places { @slots[place].mug.rub(dye) }
 }
 
 // Whether the mugs in these places were rubbed with the dye, and the others weren't touched.

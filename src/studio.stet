@@ -142,7 +142,6 @@ fn Studio.suffer(edit self, mishap: Mishap, places: [Place]) {
 
   var sprung = List<Trap>()
   for place in places {
-    invariant @shelf.has_grown_from(old @shelf)
     invariant every trap: Trap {
       @traps.has(trap)
         == ((old @traps).has(trap) and not @shelf.has_cracked_since(old @shelf, trap.place))
@@ -153,17 +152,7 @@ fn Studio.suffer(edit self, mishap: Mishap, places: [Place]) {
       (old @traps).has(trap) and @shelf.has_cracked_since(old @shelf, trap.place)
     }
 
-    spec earlier = @shelf
     chain = @shelf.suffer(mishap, place)
-    prove every each: Place {
-      has_cracked(chain, each) == @shelf.has_cracked_since(earlier, each)
-    }
-
-    prove every each: Place {
-      @shelf.has_cracked_since(old @shelf, each)
-        == (earlier.has_cracked_since(old @shelf, each) or has_cracked(chain, each))
-    }
-
     sprung.append(spring(edit @traps, chain))
     @chronicle.record(:chain(chain))
   }
@@ -181,14 +170,7 @@ fn spring(edit traps: List<Trap>, chain: [Link]) -> List<Trap> {
   claim every trap in result { (old traps).has(trap) and has_cracked(chain, trap.place) }
 
   var sprung = List<Trap>()
-  for done, link in chain {
-    invariant every trap: Trap {
-      traps.has(trap) == ((old traps).has(trap) and not has_cracked(chain[..done], trap.place))
-    }
-
-    invariant sprung.size + traps.size == old traps.size
-    invariant every trap in sprung { (old traps).has(trap) and has_cracked(chain, trap.place) }
-
+  for link in chain {
     if link.outcome != :cracked { continue }
     proof permutation_partition(
       traps,

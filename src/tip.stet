@@ -72,7 +72,6 @@ pub fn crack(edit crackle: Crackle, height: Height, from: Point, to: Point, widt
   angle = from.angle_to(to)
   var at = from
   loop {
-    invariant adds_one_line(old crackle, crackle, root)
     invariant end_of_line(old crackle, crackle, root) == wrapped(at, height)
 
     is_last = at.distance_to(to) <= step_length

@@ -83,8 +83,6 @@ fn edits(typed: Str, meant: Str) -> Int {
 
     var row: List<Int> = [i + 1]
     for j, other in to {
-      invariant row.size == j + 1 and every count in row { count <= i + 1 + j }
-
       var best =
         min(min(row[j], previous[j + 1]) + 1, previous[j] + (if letter == other { 0 } else { 1 }))
       if i > 0 and j > 0 and letter == to[j - 1] and from[i - 1] == other {
