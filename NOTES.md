@@ -28,4 +28,4 @@
 - The selvage counts an event that happens several times running, and grows to hold all the rest.
 - Nothing limits `repeat`, so a count in the billions runs for as long as it takes, and one whose
   events differ can fill memory with its story.
-- `--out` can't name the script itself.
+- `--out` can't name the script itself, even one that's redirected to standard input.

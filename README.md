@@ -79,19 +79,51 @@ cracks it. A spoon or a handle leaves its best mark on a mug that hasn't cracked
 
 ## What's proved, and what's only tested
 
-Proved, of the cracks as a mug holds them, which is as short straight pieces:
+A mug holds its cracks as short straight pieces. The proofs are about their center lines, so the
+round end of a bold crack may show a little past a fine one.
+
+**A crack stops at an older one.** Proved:
 - No piece crosses or touches an older one, except at the point where it starts, even across the
   seam. A piece is only refused if it runs into an older one, by the same test.
-- A rub gives its color to every bare crack on that mug and changes no other, and a crack that opens
-  later is bare.
-- A full step of a crack's route, once it's wrapped round the mug, starts and ends in the right
-  places, wherever the seam falls. The last step, which stops short of an older crack, is only tested.
+- A crack is one unbroken line from its start, wherever the seam falls, and once an older crack has
+  blocked a step, it takes no more. One that grows both ways never starts on an older one.
 
-The compiler also checks that turning a script into SVG uses no clock, file or outside chance, so
-the script, the seed and the turns are all that decide the cloth.
+Only tested: the routes that cracks take, and that a blocked crack ends right beside the older one.
 
-Only tested: the routes that cracks take; that the SVG draws those pieces, in their dyes, with no
-crossing and with the same lines over every seam; that glaze meets itself round the mug; pings,
-handles, blocks and traps; the story on the selvage; the potter's explanations; and that a faulty
-script or a failed save leaves the old cloth alone. Arithmetic and indexes that aren't proved safe
-are checked as the program runs.
+**Dye colors the cracks so far.** Proved:
+- A rub gives its color to every bare crack on the mugs that it's for, and changes no other. A mishap
+  leaves its new cracks bare. No step of a script moves a crack, loses one or changes its dye.
+- When a band's pieces are grouped for drawing, each goes in just one group, which has its dye.
+
+Only tested: which mugs a sentence means, and the SVG's text. Tests read every piece back from the
+SVG, follow it from a script's `rub` to its color, and see that it's on top of the glaze.
+
+**Patterns join.** It's proved that a layer's range of turns leaves out none that reaches the cloth,
+given how far the layer reaches. Only tested: that reach, that the SVG has the same glaze and cracks
+on every turn, and that glaze meets itself round the mug.
+
+**The same script gives the same cloth.** The compiler checks that turning a script into SVG uses no
+clock, file or outside chance, so the script, the seed and the turns are all that decide the cloth.
+A test holds each showpiece to the same bytes.
+
+**Pings, handles, traps and the story.** Proved:
+- A chain of disasters runs away from the window, and counts a mug as cracked just if it gained a
+  crack. A handle reaches the end of the shelf. A ping only goes from a mug that cracked to one that
+  isn't muffled.
+- A mishap springs the traps of just the mugs that gained a crack, and the other traps go on waiting.
+- Each chain is recorded as it happened, and the record keeps every event, in order.
+
+Only tested, mostly against a plain performer on random scripts: how far a ping carries, the order
+in which blocks and sprung traps run, that rubs and named mishaps are recorded, and the story's
+words. Another test sees that all of a long story fits on the selvage.
+
+**Faulty scripts.** Proved:
+- Reading a script never crashes, whatever its bytes, and nor does the potter's explanation, short of
+  running out of memory.
+- A script that's refused goes to the potter, the command exits with 1, and nothing is saved.
+
+Only tested: which scripts are refused, what the potter says and on which line, that a script that's
+been read can be performed and drawn without a crash, that a failed save leaves the old cloth alone,
+and that the script itself is never overwritten. Arithmetic and indexes that aren't proved safe are
+checked as the program runs, and so is that each coordinate is a finite number, which the proofs
+about cracks assume.
