@@ -91,8 +91,8 @@ round end of a bold crack may show a little past a fine one.
 Only tested: the routes that cracks take, and that a blocked crack ends right beside the older one.
 
 **Dye colors the cracks so far.** Proved:
-- A rub gives its color to every bare crack on the mugs that it's for, and changes no other. A mishap
-  leaves its new cracks bare. No step of a script moves a crack, loses one or changes its dye.
+- A rub gives its color to every bare crack on the mugs that it's for, and changes no other. A
+  mishap leaves its new cracks bare. No step of a script moves a crack, loses one or recolors one.
 - When a band's pieces are grouped for drawing, each goes in just one group, which has its dye.
 
 Only tested: which mugs a sentence means, and the SVG's text. Tests read every piece back from the
@@ -110,7 +110,7 @@ A test holds each showpiece to the same bytes.
 - A chain of disasters runs away from the window, and counts a mug as cracked just if it gained a
   crack. A handle reaches the end of the shelf. A ping only goes from a mug that cracked to one that
   isn't muffled.
-- A mishap springs the traps of just the mugs that gained a crack, and the other traps go on waiting.
+- A mishap springs the traps of just the mugs that gained a crack, and the others go on waiting.
 - Each chain is recorded as it happened, and the record keeps every event, in order.
 
 Only tested, mostly against a plain performer on random scripts: how far a ping carries, the order
@@ -118,8 +118,8 @@ in which blocks and sprung traps run, that rubs and named mishaps are recorded, 
 words. Another test sees that all of a long story fits on the selvage.
 
 **Faulty scripts.** Proved:
-- Reading a script never crashes, whatever its bytes, and nor does the potter's explanation, short of
-  running out of memory.
+- Reading a script never crashes, whatever its bytes, and nor does the potter's explanation, short
+  of running out of memory.
 - A script that's refused goes to the potter, the command exits with 1, and nothing is saved.
 
 Only tested: which scripts are refused, what the potter says and on which line, that a script that's
