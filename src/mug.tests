@@ -111,3 +111,10 @@ test "thick glaze cracks round its edge, unless that's under a later coat" {
     expect 280.0 < F64(piece.x - 2000).hypot(F64(piece.y - 600)) < 301.0
   }
 }
+
+test "a spot that meets itself round the back has no edge there to crack" {
+  var mug = Mug(:cream, 4000, random.new(1))
+  mug.glaze.coats.push(Coat { motif: :spot, size: 150 })  // This covers the whole mug.
+  mug.crack_edges()
+  expect mug.crackle.pieces.size == 0
+}
