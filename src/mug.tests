@@ -118,3 +118,33 @@ test "a spot that meets itself round the back has no edge there to crack" {
   mug.crack_edges()
   expect mug.crackle.pieces.size == 0
 }
+
+// The stretches of the first coat's outline that border on thin glaze, as a center and a reach.
+fn Mug.open_edges(self) -> List<(Point, F64)> {
+  var edges = List<(Point, F64)>()
+  for place in 0..@glaze.coats[0].copies {
+    for side in @glaze.sides(Patch { coat: 0, place }) {
+      for index, point in side {
+        if @glaze.surface(point.moved(inward(side, index), -2.0)).thickness == :thin {
+          edges.push((point, point.distance_to(side[max(index - 1, 0)]) + 2.0 * step_length))
+        }
+      }
+    }
+  }
+
+  edges
+}
+
+test "an edge only cracks where the thick glaze really ends" (coat: Coat, seed: u8) {
+  set_time_limit(120s)
+  var mug = Mug(:cream, each(700, 4000), random.new(seed))
+  mug.glaze.coats.push(Coat { ..coat, thickness: :thick, copies: each(1, 2, coat.copies) })
+  mug.crack_edges()
+  edges = mug.open_edges()
+  for piece in mug.crackle.pieces {
+    expect edges.any(((center, reach)) => {
+      across = (F64(piece.x) - center.x).floor_mod(F64(girth))
+      min(across, F64(girth) - across).hypot(F64(piece.y) - center.y) <= reach
+    })
+  }
+}
