@@ -24,7 +24,8 @@ pub data Coat {
   tilt: Degrees = 0,  // Clockwise.
 } where motif != :wave or tilt == 0
 
-// One copy of the motif in one coat.
+// One copy of the motif in one coat. Places count on past the seam, so a copy that reaches right
+// round the mug overlaps itself just as it would a neighbor.
 pub data Patch { coat: Size, place: Int }
 
 // The glaze at one point. `grain` is the direction of the brush, and `patch` is none on bare parts.
@@ -60,9 +61,7 @@ fn Coat.cover(self, point: Point, height: Height) -> (Int, F64)? {
     offset = Point { x: (point.x - center.x) / radius, y: (point.y - center.y) / radius }
     if offset.x.abs() * radius > reach + 1.0 { return none }
     if @motif != :wave and offset.y.abs() * radius > reach { return none }
-    if @motif.grain(offset.rotated(-tilt), half_gap) is some(grain) {
-      return (place.floor_mod(@copies), grain + tilt)
-    }
+    if @motif.grain(offset.rotated(-tilt), half_gap) is some(grain) { return (place, grain + tilt) }
 
     // Try the copies on each side in turn, working outward.
     place += hop

@@ -24,8 +24,11 @@ test "the glaze is the same on every turn of the mug" (coat: Coat, x: crackle.Ar
   // This is off the whole numbers, where two copies can be equally near.
   point = Point { x: F64(x) + 0.318, y: F64(y) + 0.271 }
   here = glaze.surface(point)
-  there = glaze.surface(Point { ..point, x: point.x + F64(girth * each(-1, 2)) })
-  expect here.patch == there.patch and here.thickness == there.thickness
+  turns = each(-1, 2)
+  there = glaze.surface(Point { ..point, x: point.x + F64(girth * turns) })
+  expect here.thickness == there.thickness
+  expect there.patch
+    == here.patch.map(patch => Patch { ..patch, place: patch.place + turns * coat.copies })
   expect (here.grain - there.grain).sin().abs() < 1e-6
 }
 
