@@ -20,11 +20,20 @@ Box = collections.namedtuple("Box", "left top right bottom")
 Line = collections.namedtuple("Line", "x y size text")
 
 
+class Ink:
+    """One application of a color. The marks that share it don't darken where they overlap."""
+
+    def __init__(self, code, opacity=1):
+        self.name = COLORS[code] if opacity == 1 else "bare"
+        self.rgb, self.opacity = bytes.fromhex(code[1:]), opacity
+
+
 class Mark:
     """One thing that's painted: a "rect", a "glaze" or a "crack". `clip` is the band it's in."""
 
-    def __init__(self, kind, color, points, width, clip):
-        self.kind, self.color, self.points, self.width, self.clip = kind, color, points, width, clip
+    def __init__(self, kind, ink, points, width, clip):
+        self.kind, self.ink, self.points, self.width, self.clip = kind, ink, points, width, clip
+        self.color = ink.name
         xs, ys = zip(*points)
         edge = width / 2
         self.box = Box(min(xs) - edge, min(ys) - edge, max(xs) + edge, max(ys) + edge)
@@ -101,16 +110,16 @@ class Cloth:
                 self.paint(child, x, y, style, clip)
         elif tag == "rect":
             corners = [(x, y), (right, y), (right, bottom), (x, bottom)]
-            self.marks.append(Mark("rect", COLORS[style["fill"]], corners, 0, clip))
+            self.marks.append(Mark("rect", Ink(style["fill"]), corners, 0, clip))
         elif tag == "path":
             kind = "crack" if style["fill"] == "none" else "glaze"
             assert style["fill"] in ("none", style["stroke"]), "glaze has no outline"
             opacity = float(style.get("stroke-opacity", 1))
             assert opacity > 0
-            color = COLORS[style["stroke"]] if opacity == 1 else "bare"
+            ink = Ink(style["stroke"], opacity)
             for line in lines_of(element.get("d")):
                 points = [(x + across, y + down) for across, down in line]
-                self.marks.append(Mark(kind, color, points, int(style["stroke-width"]), clip))
+                self.marks.append(Mark(kind, ink, points, int(style["stroke-width"]), clip))
         elif tag == "text":
             self.texts.append(Line(x, y, int(style["font-size"]), element.text))
         elif tag == "title":
@@ -123,3 +132,10 @@ class Cloth:
 
     def top_mark(self, x, y):
         return next(mark for mark in reversed(self.marks) if mark.covers(x, y))
+
+    def shade(self, x, y):
+        """The red, green and blue that show at this place."""
+        rgb = (255, 255, 255)
+        for ink in dict.fromkeys(mark.ink for mark in self.marks if mark.covers(x, y)):
+            rgb = tuple(under + ink.opacity * (over - under) for under, over in zip(rgb, ink.rgb))
+        return rgb
