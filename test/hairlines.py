@@ -15,3 +15,6 @@ def shades_of_cracks(cloth):
 
 shades = shades_of_cracks(Cloth("shelve Ann; paint Ann with 2 waves; tap Ann", 2))
 assert len(shades) == 1, f"a crack is darker on the seam: {shades}"
+
+cloth = Cloth("shelve indigo Ann; paint Ann with a cream spot; tap Ann", 2)
+assert (0xF8, 0xEE, 0xD6) not in shades_of_cracks(cloth), "a crack is lost in cream glaze"
