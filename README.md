@@ -54,7 +54,7 @@ The colors are `indigo`, `marigold`, `crimson` and `cream`.
 | `tap Otto` | Just crazes the glaze. Its ping can reach two more. |
 | `sneeze at Otto` | Fires his handle down the rest of the shelf, cracking a plume on each mug. He has only one handle, so a second sneeze acts like a tap. |
 | `muffle Otto` | From now on, pings don't reach him, and so don't pass him. |
-| `rub indigo into Otto` | Dyes the cracks that exist so far and have no dye yet. A crack that's never dyed is a faint hairline. |
+| `rub indigo into Otto` | Dyes the cracks that exist so far and have no dye yet. A crack that's never dyed is a gray hairline. |
 | `mishap fright { tap it; sneeze }` | Names a mishap. Later, `fright at Otto` makes it happen to him. |
 | `repeat 3 times { tap Otto }` | Does it again. |
 | `when Otto cracks { sneeze }` | Sets a trap, which springs once, the next time that he cracks. |

@@ -82,7 +82,7 @@ fn glaze_layers(mug: Mug) -> List<Layer> {
 fn crack_layers(mug: Mug) -> List<Layer> {
   generations(mug.crackle).map(generation => {
     pieces = mug.crackle.pieces[generation.start..generation.end]
-    drawing = draw_cracks(pieces, generation.dye, mug.clay)
+    drawing = draw_cracks(pieces, generation.dye)
     Layer { drawing, left: -overhang, right: girth + overhang }
   })
 }
@@ -127,7 +127,7 @@ spec fn has_its_dye(generation: Generation, crackle: Crackle) -> Bool {
 // A path's text so far, and where it has left the pen.
 data Stroke { path: Text = "", pen: (Int, Int)? = none }
 
-fn draw_cracks(pieces: [Piece], dye: Color?, clay: Color) -> Html {
+fn draw_cracks(pieces: [Piece], dye: Color?) -> Html {
   var strokes = Map<Width, Stroke>()
   for piece in pieces {
     edit stroke =
@@ -142,9 +142,10 @@ fn draw_cracks(pieces: [Piece], dye: Color?, clay: Color) -> Html {
     paths.push("<path stroke-width=\"{width}\" d=\"{stroke.path}\"/>")
   }
 
-  // A crack with no dye in it shows only as a faint hairline.
-  (ink, opacity) = if dye is some(color) { (color, 1.0) } else { (clay.contrast(), 0.35) }
-  "<g fill=\"none\" stroke=\"{ink.hex}\" stroke-opacity=\"{opacity}\">{paths}</g>"
+  "<g fill=\"none\" stroke=\"{dye?.hex else bare_ink}\">{paths}</g>"
 }
 
+// A crack with no dye in it is a hairline, in a gray that shows on every clay and glaze. It's
+// opaque, or it would be darker at the seam, where one turn's end lies on the next one's start.
+const bare_ink = "#85807a"
 const bare_width = 6

@@ -8,8 +8,8 @@ test "pieces that join are one line, which carries on from the other side of the
     Piece { x: 20, y: 10, dx: 0, dy: 30, width: 8 },
     Piece { x: 20, y: 40, dx: -3, dy: 30, width: 4 },
   ]
-  expect draw_cracks(pieces, :crimson, :cream).text()
-    == `<g fill="none" stroke="#b8172f" stroke-opacity="1">`
+  expect draw_cracks(pieces, :crimson).text()
+    == `<g fill="none" stroke="#b8172f">`
       + `<path stroke-width="8" d="M3960 10l30 5 30 -5M20 10l0 30"/>`
       + `<path stroke-width="4" d="M20 40l-3 30"/></g>`
 }
@@ -57,7 +57,7 @@ test "each generation of cracks has its own dye, with the oldest on top" {
 
   expect mug.strike(:shiver, 30)
   [bare, second, first] = crack_layers(mug) else panic("expected three layers")
-  expect bare.drawing.text().contains(`stroke-opacity="0.35"`)
+  expect bare.drawing.text().contains(bare_ink)
   expect second.drawing.text().contains(Color.marigold.hex)
   expect first.drawing.text().contains(Color.crimson.hex)
 }
@@ -88,11 +88,9 @@ test "a band is the color of its mug's clay" {
     .contains("<rect width=\"8000\" height=\"800\" fill=\"{clay.hex}\"/>")
 }
 
-test "a bare crack stands out from any clay" {
-  clay = each(Color.all)
-  svg = draw_cracks([Piece { x: 0, y: 0, dx: 1, dy: 1, width: 40 }], none, clay).into_text()
-  ink: Color = if clay is :indigo | :crimson { :cream } else { :indigo }
-  expect svg.contains("stroke=\"{ink.hex}\"") and svg.contains(`stroke-width="6"`)
+test "a bare crack is a gray hairline, however wide it gapes" {
+  expect draw_cracks([Piece { x: 0, y: 0, dx: 1, dy: 1, width: 40 }], none).text()
+    == `<g fill="none" stroke="#85807a"><path stroke-width="6" d="M0 0l1 1"/></g>`
 }
 
 test "glaze that hangs over the seam is stamped in from beyond both ends of the cloth" {

@@ -5,11 +5,3 @@ pub table Color | hex: Str {
   crimson       | "#b8172f"
   cream         | "#f8eed6"
 }
-
-// A color that shows up against this one.
-pub fn Color.contrast(self) -> Color {
-  match self {
-    :indigo | :crimson => :cream
-    :marigold | :cream => :indigo
-  }
-}

@@ -147,11 +147,11 @@ test "every showpiece prints, with cracks on every mug and dye in every crack" {
 // showpieces again, and put their new digests here.
 test "each showpiece prints the cloth that it always has, byte for byte" {
   (file, digest) = each(
-    ("bare-bones.mugs", "70ffda13ca13acf5"),
-    ("first-crack.mugs", "be38325a062ad56f"),
-    ("market-day.mugs", "bb6f3faf1fdac10f"),
-    ("night-draft.mugs", "e98886848b9a1def"),
-    ("one-sneeze.mugs", "a4cb6e389d505a16"),
+    ("bare-bones.mugs", "f487be6834fbb9b9"),
+    ("first-crack.mugs", "79c2078ec4499c1f"),
+    ("market-day.mugs", "6cf223ae984a2d55"),
+    ("night-draft.mugs", "e7716b418a4e371a"),
+    ("one-sneeze.mugs", "acaec3d062eeaefc"),
   )
   (_, source) = showpieces.first_where(showpiece => showpiece.0 == file) else panic("no such file")
   expect codec.hex(sha256.sha256(print_cloth(source, none, 4))[..8]) == digest

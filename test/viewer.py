@@ -10,6 +10,7 @@ import xml.etree.ElementTree as tree
 
 GIRTH = 4000
 COLORS = {"#1b2563": "indigo", "#f5a915": "marigold", "#b8172f": "crimson", "#f8eed6": "cream"}
+BARE = "#85807a"
 
 # Anything else might hide or move a mark without this viewer's knowing, so it's refused.
 ATTRIBUTES = set("""
@@ -24,7 +25,7 @@ class Ink:
     """One application of a color. The marks that share it don't darken where they overlap."""
 
     def __init__(self, code, opacity=1):
-        self.name = COLORS[code] if opacity == 1 else "bare"
+        self.name = "bare" if code == BARE or opacity < 1 else COLORS[code]
         self.rgb, self.opacity = bytes.fromhex(code[1:]), opacity
 
 
