@@ -35,6 +35,7 @@ ln -s good.mugs link.svg
 expect_exit 2 "$PROGRAM" good.mugs -o link.svg
 expect_exit 2 "$PROGRAM" - -o good.mugs < good.mugs
 expect_text err 'would overwrite the script'
+expect_exit 2 "$PROGRAM" - -o good.mugs 0<> good.mugs
 cmp good.mugs kept.mugs
 
 printf 'shelve Otto\nsnezee\n' > bad.mugs
