@@ -19,14 +19,11 @@ Options is cli.Cli {
 }
 
 fn read_script(script: Path?, out: Path?) -> List<u8> {
-  overwrite = cli.invalid("mugcloth", "--out would overwrite the script")
-  if out is some(output) {
-    if script is some(input) {
-      if io.is_same_file(input, output) { fail overwrite }
-    } else if io.open_stdin() is some(redirected) {
-      if io.stat(output) is some(saved) and saved.is_same_file(redirected.stat()) { fail overwrite }
-      return redirected.read_all()
-    }
+  // io.open_stdin won't do here, since it skips a file that's partly read or open for writing.
+  if out is some(output)
+      and io.stat(output)?.kind == :file
+      and io.is_same_file(script else "/dev/stdin", output) {
+    fail cli.invalid("mugcloth", "--out would overwrite the script")
   }
 
   io.reader_or_stdin(script).read_all()
