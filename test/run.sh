@@ -42,6 +42,9 @@ printf 'shelve Otto\nsnezee\n' > bad.mugs
 expect_exit 1 "$PROGRAM" bad.mugs
 expect_text err "bad.mugs:2:1: The potter"
 
+ln -s loop.svg loop.svg
+expect_exit 3 "$PROGRAM" good.mugs -o loop.svg
+
 expect_exit 2 "$PROGRAM" missing
 expect_text err 'no such file or folder'
 
