@@ -20,6 +20,7 @@ WAYS = [
 script, saved = pathlib.Path("tea.mugs"), pathlib.Path("saved.svg")
 script.write_bytes(TEXT)
 os.symlink(script, "link")
+os.symlink("loop", "loop")
 os.link(script, "twin")
 cloth = subprocess.check_output([PROGRAM, script])
 
@@ -36,6 +37,9 @@ def check(way, out, exit_code):
 for way in WAYS:
     for out in ("tea.mugs", script.resolve(), "link", "twin"):
         check(way, out, 2)
+
+    for out in (".", "nowhere/out", "tea.mugs/out", "loop", "loop/out", "x" * 300):
+        check(way, out, 3)
 
     saved.write_text("old")
     check(way, saved, 0)
