@@ -18,12 +18,13 @@ Options is cli.Cli {
   script as "SCRIPT", out as "-o --out FILE", seed as "--seed N", turns as "--turns N"
 }
 
-fn read_script(script: Path?, out: Path?) -> List<u8> {
-  // io.open_stdin won't do here, since it skips a file that's partly read or open for writing.
-  if out is some(output)
-      and io.stat(output)?.kind == :file
-      and io.is_same_file(script else "/dev/stdin", output) {
-    fail cli.invalid("mugcloth", "--out would overwrite the script")
+// `replaced` is what the cloth is going to be saved over, if anything.
+fn read_script(script: Path?, replaced: io.Stat?) -> List<u8> {
+  if replaced is some(output) and output.kind == :file {
+    // io.open_stdin won't do here, since it skips a file that's partly read or open for writing.
+    if io.stat(script else "/dev/stdin") is some(input) and input.is_same_file(output) {
+      fail cli.invalid("mugcloth", "--out would overwrite the script")
+    }
   }
 
   io.reader_or_stdin(script).read_all()
@@ -40,7 +41,11 @@ fn main() -> u8 {
   claim if io.save_or_print failed _ { result == 3 }
 
   options = cli.read<Options>("mugcloth") catch e { return cli.report(e) }
-  source = read_script(options.script.path(), options.out?.path()) catch e {
+  replaced = (if options.out is some(out) { io.stat(out.path()) } else { none }) catch e {
+    return io.report(3, "mugcloth: the cloth can't be saved: {e}")
+  }
+
+  source = read_script(options.script.path(), replaced) catch e {
     return match e {
       cli.Error(misuse) => cli.report(misuse)
       io.Error(reason) => io.report(2, "mugcloth: {reason}")
