@@ -33,3 +33,7 @@ test "any bytes are split or explained" (source: List<u8>) {
     return
   }
 }
+
+test "a comment ends at a carriage return" {
+  expect texts("shelve Otto # hot\rtap Otto\r") == ["shelve|Otto", "tap|Otto"]
+}
