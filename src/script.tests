@@ -104,3 +104,18 @@ test "the potter's advice fits the fault" {
 
   panic("the script was accepted")
 }
+
+test "a script is read and explained alike, whatever ends its lines" {
+  line_break = each("\r\n", "\r", "\u{85}", "\u{2028}", "\u{2029}")
+  source = "# Tea\n\n{shelved}{each(Verb.all).example.replace("called Otto", "Bess")}  # So.\n"
+  expect parse(source.replace("\n", line_break)) == parse(source)
+
+  faulty = (source + "tap Oto\ntap\n").replace("\n", line_break)
+  _ = parse(faulty) catch complaint {
+    explanation = potter.explain(complaint, "x", faulty)
+    expect explanation.starts_with("x:6:5:") and explanation.contains("\n    tap Oto\n        ^\n")
+    return
+  }
+
+  panic("the script was accepted")
+}
