@@ -3,6 +3,7 @@ import unicode
 import ./motif { Motif }
 import ./palette { Color }
 import ./vocabulary { Setting, Verb }
+import ./words
 
 // Where something is in the script. Both count from 1, and columns count characters.
 pub data Spot { line: Int, column: Int } where line >= 1 and column >= 1
@@ -100,7 +101,7 @@ pub fn explain(complaint: Complaint, file_name: Str, source: [u8]) -> Text {
 
   Spot { line, column } = complaint.spot
   var report = "{file_name}:{line}:{column}: The potter {gestures[line % gestures.size]}.\n"
-  if source.utf8_lossy().trim_prefix("\u{feff}").lines().get(line - 1) is some(text) {
+  if words.tidied(source).utf8_lossy().lines().get(line - 1) is some(text) {
     var shown = "", indent = 0
     for at, char in text.char_list() {
       visible = if char == '\t' { ' ' } else if char.is_unsafe_to_print() { '?' } else { char }

@@ -13,12 +13,22 @@ pub fn Word.complaint(self, trouble: Trouble) -> Complaint { Complaint { spot: @
 // A sentence ends at a line break, a semicolon or a brace. Each brace is a sentence by itself.
 pub type Sentence = List<Word> where it.size > 0
 
+// The script with LF for every kind of line break, and without a byte-order mark.
+pub fn tidied(source: [u8]) -> List<u8> {
+  var bytes = (source.strip_prefix("\u{feff}") else source).replace("\r\n", "\n")
+  for line_break in ["\r", "\u{85}", "\u{2028}", "\u{2029}"] {
+    bytes = bytes.replace(line_break, "\n")
+  }
+
+  bytes
+}
+
 pub fn split(source: [u8]) -> List<Sentence> {
   var sentences = List<Sentence>()
-  for index, bytes in (source.strip_prefix("\u{feff}") else source).split('\n').list() {
+  for index, bytes in tidied(source).split('\n').list() {
     line = index + 1
     text = bytes.utf8() else fail Complaint { spot: Spot { line, column: 1 }, trouble: :not_text }
-    split_line(text.trim_suffix("\r").char_list(), line, edit sentences)
+    split_line(text.char_list(), line, edit sentences)
   }
 
   sentences
