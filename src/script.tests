@@ -119,3 +119,7 @@ test "a script is read and explained alike, whatever ends its lines" {
 
   panic("the script was accepted")
 }
+
+test "a filler can come between a setting and its number" {
+  expect trouble_with("paint Otto with leaves, with a size of 40, and tilt by 30") is none
+}
