@@ -123,3 +123,17 @@ test "a script is read and explained alike, whatever ends its lines" {
 test "a filler can come between a setting and its number" {
   expect trouble_with("paint Otto with leaves, with a size of 40, and tilt by 30") is none
 }
+
+test "a filler changes nothing, anywhere between a verb and its last word" {
+  fillers = "a an and at by called cold dye glaze hot in into of on the times with ,".words().list()
+  sentence = each(Verb.all).example.replace("called Otto", "Bess").replace("Market Day", "Tea")
+  (heading, block) = sentence.cut('{')
+  parts = heading.words().list()
+  braces = if block is some(rest) { "\{{rest}" } else { "" }
+  for at in 1..parts.size {
+    for filler in fillers {
+      padded = "{parts[..at].join(" ")} {filler} {parts[at..].join(" ")} {braces}"
+      expect parse(shelved + padded) == parse(shelved + sentence)
+    }
+  }
+}
