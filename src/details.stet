@@ -38,12 +38,14 @@ pub data Details {
 // A mug's place, and its name as the script first spelled it.
 pub data Named { place: Place, name: Text }
 
-pub fn read(words: [Word], verb: Verb?, allowed: [Kind], mugs: Map<Text, Named>) -> Details {
+pub fn is_filler(word: Word) -> Bool { meanings.get(word.key) is some(:filler) }
+
+pub fn read(phrase: [Word], verb: Verb?, allowed: [Kind], mugs: Map<Text, Named>) -> Details {
+  words = phrase.filter(word => not is_filler(word))
   var details = Details {}, at = 0
   while at < words.size {
     word = words[at]
     at += 1
-    if meanings.get(word.key) is some(:filler) { continue }
     if not is_known(word, mugs) {
       fail word.complaint(:unknown(word.text, guess(word, allowed, mugs)))
     }

@@ -89,9 +89,13 @@ fn Parser.read_verb(edit self, verb: Verb, sentence: Sentence) {
 
   match verb {
     :title => {
-      [_, title] = sentence[..] else fail first.complaint(:missing("one title, in quotes", verb))
+      last = sentence.size - 1
+      if last == 0 or not sentence[1..last].all(details.is_filler) {
+        fail first.complaint(:missing("one title, in quotes", verb))
+      }
+
       if @script.title is not none { fail first.complaint(:set_twice(verb)) }
-      @script.title = title.text
+      @script.title = sentence[last].text
     }
     :seed => {
       if @script.seed is not none { fail first.complaint(:set_twice(verb)) }
