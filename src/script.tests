@@ -137,3 +137,14 @@ test "a filler changes nothing, anywhere between a verb and its last word" {
     }
   }
 }
+
+test "the potter gives a range that the refused number is really outside" {
+  source = shelved + each("seed", "repeat", "paint it with spots, size") + " 18446744073709551615"
+  _ = parse(source) catch complaint {
+    :bad_number(_, low, high) = complaint.trouble else panic("it was refused for something else")
+    expect potter.explain(complaint, "x", source).contains("from {low} to {high}.")
+    return
+  }
+
+  panic("the script was accepted")
+}
