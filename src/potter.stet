@@ -46,10 +46,8 @@ fn Trouble.advice(self) -> Text {
     :said_twice(detail) => "You've given me {detail} already. One to a sentence is plenty."
     :no_number(setting) =>
       "Go on. After '{setting.name}' comes a number, as in '{setting.name} 50'."
-    :bad_number(word, low, high) => {
-      range = if high == Int.max_value() { "{low} or more" } else { "from {low} to {high}" }
-      "'{word}'. I see. I need a whole number here, {range}."
-    }
+    :bad_number(word, low, high) =>
+      "'{word}'. I see. I need a whole number here, from {low} to {high}."
     :unknown_verb(word, some(guess)) =>
       "Forty years at the wheel, and nobody has asked me to '{word}'. Did you mean '{guess}'?"
     :unknown_verb(word, none) => "Forty years at the wheel, and nobody has asked me to '{word}'. "

@@ -88,7 +88,7 @@ test "the potter's advice fits the fault" {
     ("paint Otto with thick thin spots", "You've given me a thickness already."),
     ("paint Otto with waves, tilt 5", "Tilt a wave and it won't meet itself"),
     ("drop a spoon, turn 101", "'101'. I see. I need a whole number here, from 0 to 100."),
-    ("seed -1", "'-1'. I see. I need a whole number here, 0 or more."),
+    ("seed -1", "'-1'. I see. I need a whole number here, from 0 to 9223372036854775807."),
     ("shelve a cup", "I need 'cup' for my work. It goes like this: shelve"),
     ("shelve 7up", "A name is one word"),
     ("when Otto cracks", "That goes between braces. It goes like this: when"),
