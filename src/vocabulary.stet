@@ -105,3 +105,8 @@ test "a slip of the pen is recognized, and a different word isn't" {
   expect closest("purple", meanings.keys()) is none
   expect closest("otto", []) is none
 }
+
+test "a capital isn't counted as a slip, in any alphabet" {
+  expect closest("émil", ["Émile"]) == "Émile"
+  expect closest("ОЛЬГ", ["Ольга"]) == "Ольга"
+}
