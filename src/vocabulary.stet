@@ -1,4 +1,5 @@
 // The words of the language.
+import unicode
 import ./glaze { Thickness }
 import ./motif { Motif }
 import ./palette { Color }
@@ -74,7 +75,7 @@ pub fn closest(typed: Str, candidates: [Text]) -> Text? {
 
 // How many letters have to be added, dropped, changed or swapped to turn one word into the other.
 fn edits(typed: Str, meant: Str) -> Int {
-  (from, to) = (typed.lower_ascii().char_list(), meant.lower_ascii().char_list())
+  (from, to) = (unicode.fold_full(typed).char_list(), unicode.fold_full(meant).char_list())
   var earlier = List<Int>(), previous = List.filled_by(to.size + 1, count => Int(count))
   for i, letter in from {
     invariant previous.size == to.size + 1 and (i == 0 or earlier.size == to.size + 1)
