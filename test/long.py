@@ -6,6 +6,14 @@ import subprocess
 COUNT = 400_000
 SCRIPTS = {
     "nested repeats": "repeat 1 { tap\n" * COUNT + "}" * COUNT,
+    "nested traps": "when it cracks { tap\n" * COUNT + "}" * COUNT + "tap",
+    "nested mishaps": "mishap m0 { tap }\n"
+    + "".join(f"mishap m{n + 1} {{ m{n} }}\n" for n in range(COUNT))
+    + f"m{COUNT}",
+    "blocks in a row": "repeat 1 { tap }\n" * COUNT,
+    "traps in a row": "when it cracks { tap }\n" * COUNT + "tap",
+    "one long line": "tap; " * COUNT,
+    "one long sentence": "tap" + " Otto and" * COUNT,
 }
 
 for shape, script in SCRIPTS.items():
