@@ -32,7 +32,13 @@ pub data Script { title: Text? = none, seed: Seed? = none, blocks: List<List<Ste
 type Heading = mishap(name: Word) | repeat(rounds: Int) | when(List<Target>)
 
 // A block that's being read, with the steps that came before it in the block outside.
-type Open { verb: Verb, first: Word, heading: Heading, outer_steps: List<Step> }
+type Open {
+  verb: Verb,
+  first: Word,
+  heading: Heading,
+  outer_steps: List<Step>,
+  has_victim: Bool,  // Whether it happens to one mug, as all that's in a mishap or a trap does.
+}
 
 type NamedMishap { name: Text, block: Block }
 
@@ -218,8 +224,10 @@ fn Parser.act(edit self, first: Word, action: Action, given: Details) {
 fn Parser.targets(self, first: Word, given: Details) -> List<Target> {
   if @mugs.is_empty() and @mishap_being_named() is none { fail first.complaint(:empty_shelf) }
   if not given.targets.is_empty() { return given.targets }
-  if @open.all(open => open.heading is :repeat(_)) { [:mug(0)] } else { [:it] }
+  if @has_victim() { [:it] } else { [:mug(0)] }
 }
+
+fn Parser.has_victim(self) -> Bool { @open.last() is some(open) and open.has_victim }
 
 fn Parser.mishap_being_named(self) -> Word? {
   outermost = try @open.first()
@@ -227,7 +235,8 @@ fn Parser.mishap_being_named(self) -> Word? {
 }
 
 fn Parser.open_block(edit self, verb: Verb, first: Word, heading: Heading) {
-  @open.push(Open { verb, first, heading, outer_steps: replace(edit @steps, []) })
+  has_victim = heading is not :repeat(_) or @has_victim()
+  @open.push(Open { verb, first, heading, outer_steps: replace(edit @steps, []), has_victim })
   @awaits_brace = true
 }
 
