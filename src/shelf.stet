@@ -75,6 +75,16 @@ pub spec fn has_cracked(chain: [Link], place: Place) -> Bool {
   any link in chain { link.place == place and link.outcome == :cracked }
 }
 
+// Whether the link's mug lost heat, or had none to lose and is said to be too cold.
+pub spec fn Shelf.was_struck(self, earlier: Shelf, link: Link) -> Bool {
+  link.place < min(@slots.size, earlier.slots.size)
+    and if link.outcome == :too_cold {
+      earlier.slots[link.place].mug.heat == 0
+    } else {
+      @slots[link.place].mug.heat < earlier.slots[link.place].mug.heat
+    }
+}
+
 // Lets a mishap happen to one mug, and returns all that came of it, in order.
 pub fn Shelf.suffer(edit self, mishap: Mishap, place: Place) -> List<Link> {
   claim @has_grown_from(old self)
@@ -93,6 +103,14 @@ pub fn Shelf.suffer(edit self, mishap: Mishap, place: Place) -> List<Link> {
     every at in 1..result.size {
       result[at - 1].outcome == :cracked and not (old @slots)[place + at].is_muffled
     }
+  }
+
+  // Each mug in the chain was really struck, unless it was cold already.
+  claim every link in result { @was_struck(old self, link) }
+
+  // A mug that the mishap cracks passes it on, if it has a neighbor who can hear.
+  claim if result[0].outcome == :cracked and place + 1 < @slots.size {
+    result.size > 1 or (old @slots)[place + 1].is_muffled
   }
 
   match mishap {

@@ -132,6 +132,10 @@ fn Studio.suffer(edit self, mishap: Mishap, places: [Place]) {
       and (old @traps).has(Trap { place, block: task.block })
   }
 
+  claim every trap in old @traps {
+    @traps.has(trap) or @agenda[old @agenda.size..].has(Task { block: trap.block, it: trap.place })
+  }
+
   // Each mug's chain is recorded, just as it happened, before the next mug's turn.
   claim Shelf.suffer.calls.size == places.size and Chronicle.record.calls.size == places.size
   claim before Chronicle.record(_, event) {
@@ -148,6 +152,7 @@ fn Studio.suffer(edit self, mishap: Mishap, places: [Place]) {
     }
 
     invariant sprung.size + @traps.size == old @traps.size
+    invariant every trap in old @traps { @traps.has(trap) or sprung.has(trap) }
     invariant every trap in sprung {
       (old @traps).has(trap) and @shelf.has_cracked_since(old @shelf, trap.place)
     }
@@ -168,6 +173,7 @@ fn spring(edit traps: List<Trap>, chain: [Link]) -> List<Trap> {
 
   claim result.size + traps.size == old traps.size
   claim every trap in result { (old traps).has(trap) and has_cracked(chain, trap.place) }
+  claim every trap in old traps { traps.has(trap) or result.has(trap) }
 
   var sprung = List<Trap>()
   for link in chain {
