@@ -11,7 +11,7 @@ writes that as SVG, with the chain of disasters on the selvage.
 Open the SVG in a browser. `--seed` overrides the script's seed, `--turns` sets how many times each
 mug rolls (1 to 1,000, and 4 if it's left out), and a script named `-` is read from standard input.
 It exits with 1 for a faulty script, 2 for a wrong option or an unreadable file, and 3 if the cloth
-couldn't be written.
+couldn't be written. A closed pipe ends it quietly, with 141.
 
 ## A first script
 
@@ -75,7 +75,8 @@ dyes them all, and a mishap happens to `it` inside those blocks and to the first
 **How glaze cracks.** Every mishap cracks thick glaze round its edge and along the brush strokes, in
 bold lines, and leaves fine veins in thin glaze. It also cools the mug, so each generation of cracks
 is finer and closer than the last. A mug is cold after four drafts or seven taps, and then nothing
-cracks it. A spoon or a handle leaves its best mark on a mug that hasn't cracked yet.
+cracks it. A spoon or a handle leaves its best mark on a mug that hasn't cracked yet, and may leave
+no web or plume where the cracks or the glaze's edges are crowded.
 
 ## What's proved, and what's only tested
 
@@ -100,7 +101,7 @@ SVG, follow it from a script's `rub` to its color, and see that it's on top of t
 
 **Patterns join.** It's proved that a layer's range of turns leaves out none that reaches the cloth,
 given how far the layer reaches. Only tested: that reach, that the SVG has the same glaze and cracks
-on every turn, and that glaze meets itself round the mug.
+on every turn, that glaze meets itself round the mug, and that a hairline is no darker on the seam.
 
 **The same script gives the same cloth.** The compiler checks that turning a script into SVG uses no
 clock, file or outside chance, so the script, the seed and the turns are all that decide the cloth.
@@ -108,9 +109,11 @@ A test holds each showpiece to the same bytes.
 
 **Pings, handles, traps and the story.** Proved:
 - A chain of disasters runs away from the window, and counts a mug as cracked just if it gained a
-  crack. A handle reaches the end of the shelf. A ping only goes from a mug that cracked to one that
-  isn't muffled.
+  crack. Every mug in it loses heat, or had none and is reported as too cold.
+- A handle reaches the end of the shelf. A ping only goes from a mug that cracked to one that isn't
+  muffled, and if a mishap cracks its own mug, it always reaches such a neighbor.
 - A mishap springs the traps of just the mugs that gained a crack, and the others go on waiting.
+  Each sprung trap's block is queued to run on its mug.
 - Each chain is recorded as it happened, and the record keeps every event, in order.
 
 Only tested, mostly against a plain performer on random scripts: how far a ping carries, the order
@@ -124,6 +127,6 @@ words. Another test sees that all of a long story fits on the selvage.
 
 Only tested: which scripts are refused, what the potter says and on which line, that a script that's
 been read can be performed and drawn without a crash, that a failed save leaves the old cloth alone,
-and that the script itself is never overwritten. Arithmetic and indexes that aren't proved safe are
-checked as the program runs, and so is that each coordinate is a finite number, which the proofs
-about cracks assume.
+that what's saved is the cloth, and that `--out` never overwrites the script. Arithmetic and indexes
+that aren't proved safe are checked as the program runs, and so is that each coordinate is a finite
+number, which the proofs about cracks assume.
