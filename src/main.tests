@@ -49,3 +49,43 @@ test "a wrong command line exits with 2, and a failed save with 3" with scenario
 test "whatever fails, the saved cloth is the old one or the new one" with scenarios {
   with_tool(() => check_all_or_nothing("good -o old.svg"))
 }
+
+fn eggcups(count: Int) -> Text {
+  List.filled_by(count, at => "shelve an eggcup called M{at + 1}\n").join("")
+}
+
+// Its 106 lines have 100 mugs, a name of 40 characters, 50 coats on one mug and 100,000 steps.
+const at_every_limit = eggcups(99) + """
+  shelve an eggcup called É{"e".repeat(39)}
+  mishap fuss \{ tap it }
+  repeat 50 \{ paint M1 with a spot }
+  repeat 951 \{ fuss at M1 and M2; rub indigo }
+  when M1 cracks \{ repeat 1000000000 \{ tap } }
+  repeat 0 \{ tap }
+  repeat 43 \{ }
+
+  """
+
+test "a script may reach every limit" with scenarios {
+  set_time_limit(120s)
+  with_tool(() => {
+    expect run_command("- -o tea.svg", input: at_every_limit) == CommandResult {}
+    expect read_file("tea.svg") is some(svg) and svg.ends_with("</svg>\n")
+  })
+}
+
+test "the potter gives the limit that a script passes, and nothing is saved" with scenarios {
+  set_time_limit(120s)
+  (source, line, limit) = each(
+    (eggcups(101), 101, "100 mugs"),
+    ("shelve Otto\nrepeat 200000 \{ tap }\nmishap {"o".repeat(41)} \{ tap }\n", 3, "40 characters"),
+    ("shelve an eggcup called Otto\nrepeat 51 \{\n  paint Otto with a spot\n}\n", 3, "50 coats"),
+    (at_every_limit + "muffle M1\n", 107, "100,000 steps"),
+  )
+  with_tool(() => {
+    ran = run_command("- -o old.svg", input: source)
+    expect ran.exit_code == 1 and ran.stdout.is_empty()
+    expect ran.stderr.starts_with("-:{line}:") and ran.stderr.contains(limit)
+    expect read_file("old.svg") == "old"
+  })
+}
