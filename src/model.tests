@@ -1,10 +1,12 @@
 // A slow, plain performer, written from README.md and NOTES.md, and random scripts to try it on. It
-// shares the cracking and the drawing with the real one, but no parsing, pings, traps or story.
+// shares the cracking and the drawing with the real one, but no parsing, pings, traps, limits or
+// story.
 import random
 import ./cloth
 import ./glaze { Coat }
 import ./mug { Aim, Blow, Heat, Mug }
 import ./palette { Color }
+import ./potter
 import ./selvage { Label }
 import ./studio
 
@@ -54,6 +56,7 @@ fn random_lines(edit rng: random.Rng, count: Int, depth: Int, knows_oops: Bool) 
   lines
 }
 
+// Each sentence is on a line of its own, and so is each closing brace.
 fn written(lines: [Line]) -> Text {
   lines
     .map(line => match line {
@@ -65,10 +68,11 @@ fn written(lines: [Line]) -> Text {
       :paint(who) => "paint {who.words} with a crimson leaf"
       :muffle(who) => "muffle {who.words}"
       :oops(who) => "oops at {who.words}"
-      :repeat(rounds, inner) => "repeat {rounds} times \{ {written(inner)} }"
-      :when(who, inner) => "when {who.words} cracks \{ {written(inner)} }"
+      :repeat(rounds, inner) => "repeat {rounds} times \{\n{written(inner)}}"
+      :when(who, inner) => "when {who.words} cracks \{\n{written(inner)}}"
     })
-    .join("; ")
+    .map(sentence => "{sentence}\n")
+    .join("")
 }
 
 type Model {
@@ -76,8 +80,17 @@ type Model {
   oops: List<Line>,
   muffled: List<Int> = [],
   handless: List<Int> = [],
-  traps: List<(Int, List<Line>)> = [],
+  traps: List<(Int, List<Line>, Int)> = [],  // The mug, the block and its first line's number.
   story: List<Text> = [],
+  steps: Int = 0,
+  outer_line: Int = 0,
+}
+
+data Refusal { line: Int, limit: Text }
+
+fn Model.step(edit self) {
+  @steps += 1
+  if @steps > 100_000 { fail Refusal { line: @outer_line, limit: "100,000 steps" } }
 }
 
 fn places_of(who: Who, it: Int?) -> List<Int> {
@@ -91,38 +104,66 @@ fn places_of(who: Who, it: Int?) -> List<Int> {
   }
 }
 
-fn Model.perform(edit self, lines: [Line], it: Int?) {
+// Performs the lines that follow `oops`, whose own block starts on line 4.
+fn Model.perform_script(edit self, lines: [Line]) {
+  @outer_line = 5 + written(@oops).count("\n")
   for line in lines {
+    @perform([line], none, @outer_line)
+    @outer_line += written([line]).count("\n")
+  }
+}
+
+fn Model.perform(edit self, lines: [Line], it: Int?, first_number: Int) {
+  for at, line in lines {
+    number = first_number + written(lines[..at]).count("\n")
     match line {
       :window(who) | :spoon(who) | :tap(who) | :sneeze(who) => {
-        var sprung = List<(Int, List<Line>)>()
+        var sprung = List<(Int, List<Line>, Int)>()
         for place in places_of(who, it) {
+          @step()
           for cracked in @suffer(line, place) {
             sprung.extend(@traps.filter(trap => trap.0 == cracked))
             @traps.retain(trap => trap.0 != cracked)
           }
         }
 
-        for (place, inner) in sprung { @perform(inner, place) }
+        for (place, inner, start) in sprung { @perform(inner, place, start) }
       }
       :rub(dye, who) => {
         places = places_of(if who == :unnamed { :everyone } else { who }, it)
-        for place in places { @mugs[place].rub(dye) }
+        for place in places {
+          @step()
+          @mugs[place].rub(dye)
+        }
+
         listed = places.map(place => names[place]).join(", ")
         @story.push(
           "In went {dye.name}, {if places.size == 4 { "all round" } else { "for {listed}" }}"
         )
       }
       :paint(who) => for place in places_of(who, it) {
+        @step()
+        if @mugs[place].glaze.coats.size == 50 { fail Refusal { line: number, limit: "50 coats" } }
         @mugs[place].glaze.coats.push(Coat { motif: :leaf, tint: :crimson })
       }
-      :muffle(who) => @muffled.extend(places_of(who, it))
-      :oops(who) => for place in places_of(who, it) {
-        @story.push("{names[place]} was in for “oops”")
-        @perform(@oops, place)
+      :muffle(who) => for place in places_of(who, it) {
+        @step()
+        @muffled.push(place)
       }
-      :repeat(rounds, inner) => for _ in 0..rounds { @perform(inner, it) }
-      :when(who, inner) => for place in places_of(who, it) { @traps.push((place, inner)) }
+      :oops(who) => for place in places_of(who, it) {
+        @step()
+        @story.push("{names[place]} was in for “oops”")
+        @perform(@oops, place, 4)
+      }
+      :repeat(0, _) => @step()
+      :repeat(rounds, inner) => for _ in 0..rounds {
+        @step()
+        @perform(inner, it, number + 1)
+      }
+      :when(who, inner) => for place in places_of(who, it) {
+        @step()
+        @traps.push((place, inner, number + 1))
+      }
     }
   }
 }
@@ -185,21 +226,53 @@ fn Model.numbered_story(self) -> List<Text> {
   sentences
 }
 
+fn Model.new(seed: Int, oops: [Line]) -> Model {
+  Model { mugs: List.filled_by(4, place => Mug(:cream, 700, random.stream(seed, place))), oops }
+}
+
+fn expect_same_outcome(seed: Int, oops: [Line], lines: [Line]) {
+  source = """
+    title "Tea"; seed {seed}
+    {names.map(name => "shelve eggcup {name}").join("; ")}
+    mishap oops \{
+    {written(oops)}}
+    {written(lines)}
+    """
+  var model = Model(seed, oops)
+  model.perform_script(lines) catch refusal {
+    _ = studio.print_cloth(source, none, 1) catch complaint {
+      expect complaint.spot.line == refusal.line
+      expect potter.explain(complaint, "x", source).contains(refusal.limit)
+      return
+    }
+
+    panic("the script was accepted")
+  }
+
+  label = Label { title: "Tea", seed, story: model.numbered_story() }
+  expect studio.print_cloth(source, none, 1) == cloth.unroll(model.mugs, label, 1)
+}
+
 test "a script prints the cloth and the story that a plain performer does" (seed: u32) {
   set_time_limit(120s)
   var rng = random.new(seed)
   oops = random_lines(edit rng, 2, 1, false)
-  lines = random_lines(edit rng, 9, 2, true) + [Line.tap(:ann)]
-  source = """
-    title "Tea"; seed {seed}
-    {names.map(name => "shelve eggcup {name}").join("; ")}
-    mishap oops \{ {written(oops)} }
-    {written(lines)}
-    """
-  mugs = List.filled_by(4, place => Mug(:cream, 700, random.stream(seed, place)))
-  var model = Model { mugs, oops }
-  model.perform(lines, none)
+  expect_same_outcome(seed, oops, random_lines(edit rng, 9, 2, true) + [Line.tap(:ann)])
+}
 
-  label = Label { title: "Tea", seed, story: model.numbered_story() }
-  expect studio.print_cloth(source, none, 1) == cloth.unroll(model.mugs, label, 1)
+test "a script at a limit is printed or refused, just as by a plain performer" (seed: u32) {
+  set_time_limit(120s)
+  var rng = random.new(seed)
+  oops = random_lines(edit rng, 2, 1, false) + [Line.paint(:it)]
+  lines = [Line.repeat(rng.between(48, 50), [:paint(:bo)])]
+    + random_lines(edit rng, 4, 2, true)
+    + [Line.oops(Who.all[rng.below(Who.all.size)])]
+    + random_lines(edit rng, 1, 2, true)
+
+  // Find the script's last step, or the one that adds a coat too many. Then use up enough steps
+  // beforehand that it's just within the limit, just past it, or well past it.
+  var rehearsal = Model(seed, oops)
+  rehearsal.perform_script(lines) catch _ {}
+  excess = [0, 1, rng.below(rehearsal.steps - 95)][rng.below(3)]
+  expect_same_outcome(seed, oops, [Line.repeat(100_000 - rehearsal.steps + excess, [])] + lines)
 }

@@ -148,3 +148,13 @@ test "the potter gives a range that the refused number is really outside" {
 
   panic("the script was accepted")
 }
+
+test "a name may have 40 characters, however many bytes they take or fold into" {
+  (opening, closing) = each(("shelve a cup called ", ""), ("mishap ", " \{ tap }"))
+  letter = each("o", "É", "ß", "茶", "𐐀")
+  expect trouble_with(opening + letter.repeat(40) + closing) is none
+  expect parse(shelved + opening + letter.repeat(each(41, 20_000)) + closing) fails Complaint {
+    spot: Spot { line: 3, .. },
+    ..,
+  }
+}

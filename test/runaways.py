@@ -26,3 +26,31 @@ check_refused(
     STEPS,
 )
 check_refused("a long story", OTTO + "repeat 1000000000 { tap; rub indigo }\n", 2, STEPS)
+
+# Each of these multiplies a short script's work in its own way.
+SHELF = "".join(f"shelve eggcup M{n}; " for n in range(100)) + "\n"
+CROWD = " all" * 2_000_000
+
+
+def nested_mishaps(depth, body):
+    """One line that names mishaps, each causing the one before as `body` says, and one to start them."""
+    outer = (f"; mishap m{n + 1}x {{ {body.format(f'm{n}x')} }}" for n in range(depth))
+    return f"mishap m0x {{ }}{''.join(outer)}\nm{depth}x"
+
+
+for shape, script in {
+    "the largest repeat": f"\nrepeat {2**63 - 1} {{ repeat 0 {{ }} }}",
+    "repeats in repeats": "\n" + "repeat 2 { " * 64 + "}" * 64,
+    "traps that never spring": "\nrepeat 1000000000 { when all cracks { } }",
+    "mishaps that double": nested_mishaps(64, "{0}; {0}"),
+    "mishaps nested deep, at every mug": nested_mishaps(200_000, "{0} at all"),
+    "mishaps nested deep, at a crowd": nested_mishaps(2_000, "{0} at" + " all" * 1_000),
+    "a tap for a crowd": "\ntap" + CROWD,
+    "a rub for a crowd": "\nrub indigo into" + CROWD,
+    "a trap for a crowd": f"\nwhen {CROWD} cracks {{ }}",
+    "a mishap for a crowd": "mishap oops { }\noops at" + CROWD,
+}.items():
+    check_refused(shape, SHELF + script, 3, STEPS)
+
+check_refused("paint for a crowd", SHELF + "paint with spots" + CROWD, 2, "50 coats")
+check_refused("a long shelf", "".join(f"shelve M{n}\n" for n in range(400_000)), 101, "100 mugs")
