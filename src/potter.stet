@@ -1,5 +1,6 @@
 // Everything that can be wrong with a script, and what the potter has to say about it.
 import unicode
+import ./limits { max_mugs, max_name_chars }
 import ./motif { Motif }
 import ./palette { Color }
 import ./vocabulary { Setting, Verb }
@@ -30,6 +31,8 @@ pub type Trouble =
   | unclosed_block
   | not_at_top(Verb)
   | causes_itself(name: Text)
+  | too_many_mugs
+  | long_name
 
 pub data Complaint { spot: Spot, trouble: Trouble }
 
@@ -69,6 +72,8 @@ fn Trouble.advice(self) -> Text {
     :not_at_top(verb) => "Not in the middle of an accident. Move '{verb.name}' outside the braces."
     :causes_itself(name) =>
       "If {name} causes {name}, it never ends, and I would like to go home. Use 'repeat'."
+    :too_many_mugs => "The shelf holds {max_mugs} mugs, and I put it up myself. This one stays off."
+    :long_name => "A name gets {max_name_chars} characters at most. I have to paint it on the foot."
   }
 }
 

@@ -2,6 +2,7 @@
 import unicode
 import ./details { Details, Kind, Named, Target }
 import ./glaze { Coat }
+import ./limits { max_mugs, max_name_chars }
 import ./motif { Motif }
 import ./mug { Aim }
 import ./palette { Color }
@@ -194,19 +195,23 @@ fn coat_from(motif: Motif, given: Details) -> Coat {
 fn Parser.shelve(edit self, sentence: Sentence) {
   name = @new_name(sentence, :shelve)
   given = @details(sentence[..sentence.size - 1], :shelve, [:color, :vessel])
+  if @mugs.size >= max_mugs { fail sentence[0].complaint(:too_many_mugs) }
   @mugs[name.key] = Named { place: @mugs.size, name: name.text }
   @steps.push(:shelve(name.text, given.vessel else :mug, given.color else :cream))
 }
 
 // The name that a sentence gives to something, which is its last word.
 fn Parser.new_name(self, sentence: Sentence, verb: Verb) -> Word {
-  claim if succeeds { sentence.size > 1 }
+  claim if succeeds {
+    sentence.size > 1 and result.text.char_count() <= max_name_chars
+  }
 
   name = sentence[sentence.size - 1]
   if sentence.size == 1 { fail name.complaint(:missing("a name", verb)) }
   if meanings.has(name.key) { fail name.complaint(:reserved_name(name.text, verb)) }
   starts_with_letter = name.text.char_list().first() is some(char) and unicode.is_letter(char)
   if name.is_quoted() or not starts_with_letter { fail name.complaint(:bad_name) }
+  if name.text.char_count() > max_name_chars { fail name.complaint(:long_name) }
   if @mugs.has(name.key) or @mishaps.has(name.key) { fail name.complaint(:name_taken(name.text)) }
   name
 }

@@ -58,6 +58,8 @@ test "each fault is found on its line" {
   expect trouble_with("shelve") == (1, :missing("a name", :shelve))
   expect trouble_with("shelve a cup") == (1, :reserved_name("cup", :shelve))
   expect trouble_with(each("shelve 7up", "shelve \"\"")) == (1, :bad_name)
+  expect trouble_with("shelve {"o".repeat(41)}") == (1, :long_name)
+  expect trouble_with(List.filled_by(120, at => "shelve M{at}\n").join("")) == (99, :too_many_mugs)
   expect trouble_with("shelve OTTO") == (1, :name_taken("OTTO"))
   expect trouble_with("seed 1\nseed 2") == (2, :set_twice(:seed))
   expect trouble_with("title Market Day") == (1, :missing("one title, in quotes", :title))

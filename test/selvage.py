@@ -1,8 +1,10 @@
 #!/usr/bin/env python3
 """Checks that the whole of a long story can be read on the selvage, in order."""
+import unicodedata
+
 from viewer import Cloth
 
-NAME = "Bartholomew-" * 6 + "Junior"  # This is longer than a line of the shortest cloth.
+NAME = "Bartholomew-" + "\u8336" * 28  # This is wider than a line of the shortest cloth.
 SCRIPT = f"shelve eggcup {NAME}; repeat 60 times {{ rub indigo; rub crimson }}; tap {NAME}"
 STORY = [f"In went {dye}, all round" for dye in ["indigo", "crimson"] * 60]
 STORY.append(f"Somebody tapped {NAME}")
@@ -18,6 +20,7 @@ for turns in (1, 4):
     # Each line is below the last, inside the picture and on bare cotton.
     for x, y, size, text in lines:
         assert above <= y - size and y + size / 4 <= cloth.box.bottom, text
-        assert 0 <= x and x + len(text) * size * LETTER_WIDTH <= cloth.box.right, text
+        columns = sum(2 if unicodedata.east_asian_width(char) == "W" else 1 for char in text)
+        assert 0 <= x and x + columns * size * LETTER_WIDTH <= cloth.box.right, text
         assert cloth.top_mark(x, y - size).color == "cream" == cloth.top_mark(x, y).color, text
         above = y
