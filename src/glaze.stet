@@ -1,6 +1,7 @@
 // The coats of glaze on one mug, and what a crack finds at each point.
 import math { pi, tau }
 import ./crackle { Depth, girth }
+import ./limits { max_coats }
 import ./motif { Motif }
 import ./palette { Color }
 import ./plane { Point, whole }
@@ -31,7 +32,7 @@ pub data Patch { coat: Size, place: Int }
 // The glaze at one point. `grain` is the direction of the brush, and `patch` is none on bare parts.
 pub data Surface { thickness: Thickness, grain: F64, patch: Patch? }
 
-pub data Glaze { height: Height, coats: List<Coat> = [] }
+pub data Glaze { height: Height, coats: List<Coat> = [] } where coats.size <= max_coats
 
 const points_per_side = 140
 

@@ -1,6 +1,6 @@
 // Everything that can be wrong with a script, and what the potter has to say about it.
 import unicode
-import ./limits { max_mugs, max_name_chars }
+import ./limits { max_coats, max_mugs, max_name_chars, max_steps }
 import ./motif { Motif }
 import ./palette { Color }
 import ./vocabulary { Setting, Verb }
@@ -33,6 +33,8 @@ pub type Trouble =
   | causes_itself(name: Text)
   | too_many_mugs
   | long_name
+  | too_many_coats(name: Text)
+  | too_many_steps
 
 pub data Complaint { spot: Spot, trouble: Trouble }
 
@@ -74,6 +76,10 @@ fn Trouble.advice(self) -> Text {
       "If {name} causes {name}, it never ends, and I would like to go home. Use 'repeat'."
     :too_many_mugs => "The shelf holds {max_mugs} mugs, and I put it up myself. This one stays off."
     :long_name => "A name gets {max_name_chars} characters at most. I have to paint it on the foot."
+    :too_many_coats(name) =>
+      "{name} has {max_coats} coats already, and that's all a mug can take. It's a doorstop now."
+    :too_many_steps => "I stop at {max_steps.with_commas()} steps, and this is where I ran out. "
+      + "Ask for less, and we can both go home."
   }
 }
 

@@ -1,4 +1,5 @@
-// Reads a script. Every fault is found here, so a script that's been read can always be performed.
+// Reads a script. Every fault is found here but too many steps or coats, since those can depend on
+// which traps spring.
 import unicode
 import ./details { Details, Kind, Named, Target }
 import ./glaze { Coat }
@@ -13,31 +14,35 @@ import ./words { Sentence, Word }
 
 pub type Seed = Int where it >= 0
 
-pub type Action = paint(Coat) | muffle | rub(Color) | suffer(Mishap)
+pub type Action = muffle | rub(Color) | suffer(Mishap)
 
 // A position in a script's `blocks`. A block only names earlier ones, so every script ends.
 pub type Block = Size
 
-pub type Step =
+pub type Deed =
   | shelve(name: Text, vessel: Vessel, clay: Color)
+  | paint(Coat, List<Target>)
   | act(Action, List<Target>)
   | repeat(rounds: Int, Block)
-  | cause(name: Text, Block, List<Target>)
+  | cause(name: Text, Block, Target)
   | when(Block, List<Target>)
+
+// What a sentence says to do, and where that sentence begins.
+pub data Order { deed: Deed, spot: Spot }
 
 // The blocks are listed as they close, so the last one is the script itself. They're kept flat so
 // that nothing recurses, and mishaps can nest to any depth.
-pub data Script { title: Text? = none, seed: Seed? = none, blocks: List<List<Step>> = [] }
+pub data Script { title: Text? = none, seed: Seed? = none, blocks: List<List<Order>> = [] }
 
 // What comes before a block's opening brace.
 type Heading = mishap(name: Word) | repeat(rounds: Int) | when(List<Target>)
 
-// A block that's being read, with the steps that came before it in the block outside.
+// A block that's being read, with the orders that came before it in the block outside.
 type Open {
   verb: Verb,
   first: Word,
   heading: Heading,
-  outer_steps: List<Step>,
+  outer_orders: List<Order>,
   has_victim: Bool,  // Whether it happens to one mug, as all that's in a mishap or a trap does.
 }
 
@@ -47,7 +52,7 @@ type Parser {
   script: Script = Script {},
   mugs: Map<Text, Named> = Map(),
   mishaps: Map<Text, NamedMishap> = Map(),
-  steps: List<Step> = [],  // Those of the innermost open block.
+  orders: List<Order> = [],  // Those of the innermost open block.
   open: List<Open> = [],
   awaits_brace: Bool = false,
 }
@@ -68,7 +73,7 @@ pub fn parse(source: [u8]) -> Script {
     fail Complaint { spot: Spot { line: 1, column: 1 }, trouble: :empty_shelf }
   }
 
-  parser.script.blocks.push(parser.steps)
+  parser.script.blocks.push(parser.orders)
   parser.script
 }
 
@@ -112,7 +117,7 @@ fn Parser.read_verb(edit self, verb: Verb, sentence: Sentence) {
     :paint => {
       given = @details(sentence, verb, coat_details, needed: [:mugs])
       motif = given.motif else fail first.complaint(:missing(Kind.motif.label, verb))
-      @act(first, :paint(coat_from(motif, given)), given)
+      @order(first, :paint(coat_from(motif, given), @targets(first, given)))
     }
     :muffle => @act(first, :muffle, @details(sentence, verb, [:mugs], needed: [:mugs]))
     :open =>
@@ -197,7 +202,7 @@ fn Parser.shelve(edit self, sentence: Sentence) {
   given = @details(sentence[..sentence.size - 1], :shelve, [:color, :vessel])
   if @mugs.size >= max_mugs { fail sentence[0].complaint(:too_many_mugs) }
   @mugs[name.key] = Named { place: @mugs.size, name: name.text }
-  @steps.push(:shelve(name.text, given.vessel else :mug, given.color else :cream))
+  @order(sentence[0], :shelve(name.text, given.vessel else :mug, given.color else :cream))
 }
 
 // The name that a sentence gives to something, which is its last word.
@@ -216,12 +221,17 @@ fn Parser.new_name(self, sentence: Sentence, verb: Verb) -> Word {
   name
 }
 
+fn Parser.order(edit self, first: Word, take deed: Deed) {
+  @orders.push(Order { deed, spot: first.spot })
+}
+
 fn Parser.act(edit self, first: Word, action: Action, given: Details) {
   targets = @targets(first, given)
 
   // With no mug named, dye goes into all of them.
-  @steps.push(
-    :act(action, if action is :rub(_) and given.targets.is_empty() { [:all] } else { targets })
+  @order(
+    first,
+    :act(action, if action is :rub(_) and given.targets.is_empty() { [:all] } else { targets }),
   )
 }
 
@@ -241,18 +251,18 @@ fn Parser.mishap_being_named(self) -> Word? {
 
 fn Parser.open_block(edit self, verb: Verb, first: Word, heading: Heading) {
   has_victim = heading is not :repeat(_) or @has_victim()
-  @open.push(Open { verb, first, heading, outer_steps: replace(edit @steps, []), has_victim })
+  @open.push(Open { verb, first, heading, outer_orders: replace(edit @orders, []), has_victim })
   @awaits_brace = true
 }
 
 fn Parser.close_block(edit self, brace: Word) {
   open = @open.pop() else fail brace.complaint(:stray_brace)
   block = @script.blocks.size
-  @script.blocks.push(replace(edit @steps, open.outer_steps))
+  @script.blocks.push(replace(edit @orders, open.outer_orders))
   match open.heading {
     :mishap(name) => @mishaps[name.key] = NamedMishap { name: name.text, block }
-    :repeat(rounds) => @steps.push(:repeat(rounds, block))
-    :when(targets) => @steps.push(:when(block, targets))
+    :repeat(rounds) => @order(open.first, :repeat(rounds, block))
+    :when(targets) => @order(open.first, :when(block, targets))
   }
 }
 
@@ -268,6 +278,8 @@ fn Parser.cause_mishap(edit self, sentence: Sentence) {
     fail first.complaint(:unknown_verb(first.text, vocabulary.closest(first.text, known)))
   }
 
-  targets = @targets(first, details.read(sentence[1..], none, [:mugs], @mugs))
-  @steps.push(:cause(mishap.name, mishap.block, targets))
+  // Each target gets its own order, so that it queues nothing until its turn comes.
+  for target in @targets(first, details.read(sentence[1..], none, [:mugs], @mugs)) {
+    @order(first, :cause(mishap.name, mishap.block, target))
+  }
 }

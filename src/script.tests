@@ -2,8 +2,8 @@ import ./potter { Trouble }
 
 const shelved = "shelve Otto\nshelve Pip\n"
 
-fn last_step(line: Str) -> Step {
-  parse(shelved + line).blocks.last()?.last() else panic("no steps")
+fn last_deed(line: Str) -> Deed {
+  parse(shelved + line).blocks.last()?.last()?.deed else panic("no orders")
 }
 
 fn trouble_with(lines: Str) -> (Int, Trouble)? {
@@ -18,12 +18,12 @@ test "each verb's own example is good" {
   ) is none
 }
 
-test "sentences become steps" {
-  expect last_step("shelve Bess") == :shelve("Bess", :mug, :cream)
-  expect last_step("Shelve a hot indigo cup called Bess") == :shelve("Bess", :cup, :indigo)
-  expect last_step("paint Pip with 3 thin crimson leaves, size 40, up 10, turn 50, tilt 30")
-    == :act(
-      :paint(Coat {
+test "sentences become deeds" {
+  expect last_deed("shelve Bess") == :shelve("Bess", :mug, :cream)
+  expect last_deed("Shelve a hot indigo cup called Bess") == :shelve("Bess", :cup, :indigo)
+  expect last_deed("paint Pip with 3 thin crimson leaves, size 40, up 10, turn 50, tilt 30")
+    == :paint(
+      Coat {
         motif: :leaf,
         thickness: :thin,
         tint: :crimson,
@@ -32,18 +32,18 @@ test "sentences become steps" {
         up: 10,
         turn: 50,
         tilt: 30,
-      }),
+      },
       [:mug(1)],
     )
-  expect last_step("drop a cold spoon in Pip and Otto, up 20")
+  expect last_deed("drop a cold spoon in Pip and Otto, up 20")
     == :act(:suffer(:spoon(Aim { up: 20 })), [:mug(1), :mug(0)])
   expect parse(shelved + "seed 12; title \"Tea\"")
     is Script { title: some("Tea"), seed: some(12), .. }
 }
 
 test "with no mug named, trouble finds the first, and dye finds them all" {
-  expect last_step("open the window") == :act(:suffer(:window), [:mug(0)])
-  expect last_step("rub indigo into the cracks") == :act(:rub(:indigo), [:all])
+  expect last_deed("open the window") == :act(:suffer(:window), [:mug(0)])
+  expect last_deed("rub indigo into the cracks") == :act(:rub(:indigo), [:all])
 }
 
 test "each fault is found on its line" {
@@ -134,8 +134,10 @@ test "a filler changes nothing, anywhere between a verb and its last word" {
   braces = if block is some(rest) { "\{{rest}" } else { "" }
   for at in 1..parts.size {
     for filler in fillers {
-      padded = "{parts[..at].join(" ")} {filler} {parts[at..].join(" ")} {braces}"
-      expect parse(shelved + padded) == parse(shelved + sentence)
+      (before, after) = (parts[..at].join(" "), "{parts[at..].join(" ")} {braces}")
+      blank = " ".repeat(filler.size)  // This keeps what follows in the same columns.
+      expect parse("{shelved}{before} {filler} {after}")
+        == parse("{shelved}{before} {blank} {after}")
     }
   }
 }

@@ -1,11 +1,14 @@
 // Performs a script.
 import ./band { Turns }
-import ./chronicle { Chronicle, Event }
+import ./chronicle { Chronicle }
 import ./cloth
 import ./crackle
 import ./details { Target }
+import ./glaze { Coat }
+import ./limits { max_coats, max_steps }
 import ./mug
-import ./script { Action, Block, Script, Seed, Step }
+import ./potter { Complaint, Spot }
+import ./script { Action, Block, Order, Script, Seed }
 import ./selvage { Label }
 import ./shelf { Link, Mishap, Place, Shelf, has_cracked }
 
@@ -36,33 +39,67 @@ data Task {
   it: Place?,
   rounds: Int = 1,
   next: Size = 0,
-  announcement: Event? = none,  // What to record when it starts.
+  mishap: Text? = none,  // A named mishap is announced in each round, and moves on to the next mug.
 }
 
 // A block that's waiting for a mug to crack.
 data Trap { place: Place, block: Block }
 
 // The agenda is a stack, so its last task is the one to get on with.
-type Studio { shelf: Shelf, agenda: List<Task>, traps: List<Trap> = [], chronicle: Chronicle }
+type Studio {
+  shelf: Shelf,
+  chronicle: Chronicle,
+  agenda: List<Task> = [],
+  traps: List<Trap> = [],
+  steps: Steps = 0,
+}
+
+type Steps = Int where 0 <= it <= max_steps
+type OutOfSteps {}
 
 fn perform(parsed: Script, seed: Seed) -> Studio {
-  whole_script = Task { block: parsed.blocks.size - 1, it: none }
-  var studio = Studio { shelf: Shelf { seed }, agenda: [whole_script], chronicle: Chronicle() }
-  while studio.agenda.pop() is some(task) {
-    if task.next == 0 and task.announcement is some(event) { studio.chronicle.record(event) }
-    if parsed.blocks[task.block].get(task.next) is some(step) {
-      studio.agenda.push(Task { ..task, next: task.next + 1 })
-      studio.take_step(step, task.it)
-    } else if task.rounds > 1 {
-      studio.agenda.push(Task { ..task, rounds: task.rounds - 1, next: 0 })
+  var studio = Studio { shelf: Shelf { seed }, chronicle: Chronicle() }
+  for order in parsed.blocks[parsed.blocks.size - 1] {
+    studio.see_through(order, parsed.blocks) catch OutOfSteps {} {
+      fail Complaint { spot: order.spot, trouble: :too_many_steps }
     }
   }
 
   studio
 }
 
-fn Studio.take_step(edit self, step: Step, it: Place?) {
-  // Whatever the step, no crack is lost or moved, and none that's been dyed changes color.
+// Obeys an order from outside all braces, and everything that it sets off.
+fn Studio.see_through(edit self, order: Order, blocks: [List<Order>]) {
+  @obey(order, none)
+  while @agenda.pop() is some(task) {
+    if task.next == 0 and task.mishap is some(name) and task.it is some(place) {
+      @chronicle.record(:named_mishap(name, place))
+    }
+
+    if blocks[task.block].get(task.next) is some(inner) {
+      @agenda.push(Task { ..task, next: task.next + 1 })
+      @obey(inner, task.it)
+    } else if task.rounds > 1 {
+      it = if task.mishap is none { task.it } else { task.it.map(place => place + 1) }
+      @start_round(Task { ..task, it, rounds: task.rounds - 1, next: 0 })
+    }
+  }
+}
+
+fn Studio.start_round(edit self, take task: Task) {
+  @count_step()
+  @agenda.push(task)
+}
+
+fn Studio.count_step(edit self) {
+  claim fails == (old @steps == max_steps)
+  claim if succeeds { @steps == old @steps + 1 }
+
+  @steps = Steps.of(@steps + 1) else fail OutOfSteps {}
+}
+
+fn Studio.obey(edit self, order: Order, it: Place?) {
+  // Whatever the order, no crack is lost or moved, and none that's been dyed changes color.
   claim @shelf.slots.size >= old @shelf.slots.size
   claim every place, slot in old @shelf.slots {
     (earlier, later) = (slot.mug.crackle, @shelf.slots[place].mug.crackle)
@@ -71,30 +108,67 @@ fn Studio.take_step(edit self, step: Step, it: Place?) {
     }
   }
 
-  match step {
+  // Work can't pile up faster than it's counted.
+  claim @agenda.size + @traps.size - @steps <= old @agenda.size + old @traps.size - old @steps
+
+  match order.deed {
     :shelve(name, vessel, clay) => @shelf.add(name, vessel, clay)
-    :act(action, targets) => @act(action, @places(targets, it))
-    :repeat(rounds, block) => if rounds > 0 { @agenda.push(Task { block, it, rounds }) }
-    :when(block, targets) => for place in @places(targets, it) {
+    :paint(coat, targets) => for target in targets {
+      (first, end) = @span(target, it)
+      for place in first..end { @paint(coat, place, order.spot) }
+    }
+    :act(action, targets) => @act(action, @count_places(targets, it))
+    :repeat(0, _) => @count_step()
+    :repeat(rounds, block) => @start_round(Task { block, it, rounds })
+    :when(block, targets) => for place in @count_places(targets, it) {
       @traps.push(Trap { place, block })
     }
-    :cause(name, block, targets) => for place in @places(targets, it).reversed() {
-      @agenda.push(Task { block, it: place, announcement: :named_mishap(name, place) })
+    :cause(name, block, target) => {
+      (first, end) = @span(target, it)
+      @start_round(Task { block, it: first, rounds: end - first, mishap: name })
     }
   }
 }
 
-fn Studio.places(self, targets: [Target], it: Place?) -> List<Place> {
+// The place of the first mug that a target means, and the one after the last.
+fn Studio.span(self, target: Target, it: Place?) -> (Place, Place) {
+  match target {
+    :mug(place) => (place, place + 1)
+    :it => if it is some(place) {
+      (place, place + 1)
+    } else {
+      (@shelf.slots.size - 1, @shelf.slots.size)
+    }
+    :all => (0, @shelf.slots.size)
+  }
+}
+
+// Lists the mugs that a sentence is about to happen to, at a step for each. They're counted as
+// they're listed, since one sentence could name more than memory holds.
+fn Studio.count_places(edit self, targets: [Target], it: Place?) -> List<Place> {
+  claim if succeeds { @steps == old @steps + result.size }
+
   var places = List<Place>()
   for target in targets {
-    match target {
-      :mug(place) => places.push(place)
-      :it => places.push(it else (@shelf.slots.size - 1))
-      :all => for place in 0..@shelf.slots.size { places.push(place) }
+    (first, end) = @span(target, it)
+    for place in first..end {
+      @count_step()
+      places.push(place)
     }
   }
 
   places
+}
+
+fn Studio.paint(edit self, coat: Coat, place: Place, spot: Spot) {
+  // This comes first, because steps are the fault if both limits are passed at once.
+  @count_step()
+  edit slot = @shelf.slots[place]
+  if slot.mug.glaze.coats.size >= max_coats {
+    fail Complaint { spot, trouble: :too_many_coats(slot.name) }
+  }
+
+  slot.mug.glaze.coats.push(coat)
 }
 
 fn Studio.act(edit self, action: Action, places: [Place]) {
@@ -105,7 +179,6 @@ fn Studio.act(edit self, action: Action, places: [Place]) {
   }
 
   match action {
-    :paint(coat) => for place in places { @shelf.slots[place].mug.glaze.coats.push(coat) }
     :muffle => for place in places { @shelf.slots[place].is_muffled = true }
     :rub(dye) => {
       @shelf.rub(dye, places)
