@@ -54,3 +54,20 @@ for shape, script in {
 
 check_refused("paint for a crowd", SHELF + "paint with spots" + CROWD, 2, "50 coats")
 check_refused("a long shelf", "".join(f"shelve M{n}\n" for n in range(400_000)), 101, "100 mugs")
+
+# A word is compared with every name that it might have been, and these are as long as can be.
+NAMES = [f"n{n:039}" for n in range(20_000)]
+KNOWN = "".join(
+    f"shelve {name}; " if n < 100 else f"mishap {name} {{ }}; " for n, name in enumerate(NAMES)
+)
+for size in (20_000, 2_000_000):
+    word = "n" * size
+    for sentence, advice in {
+        "{}": "nobody has asked me to",
+        "tap {}": "is no mug that you've shelved",
+        "paint it with {}": "is no mug that you've shelved",
+        "shelve {} Bess": "is no mug that you've shelved",
+        "mishap {0} {{ }}; {0}s": "40 characters",
+        "repeat 9{} {{ }}": "I need a whole number",
+    }.items():
+        check_refused(f"{size} letters in: {sentence}", f"{KNOWN}\n{sentence.format(word)}", 2, advice)
