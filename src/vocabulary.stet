@@ -69,13 +69,21 @@ pub const meanings: Map<Text, Meaning> = list_words()
 
 // The candidate that was probably meant, if one is close enough.
 pub fn closest(typed: Str, candidates: [Text]) -> Text? {
+  // A word that's too long to be any of them isn't compared, since that could take minutes.
+  size = letters(typed).size
+  if candidates.all(meant => size > letters(meant).size + slips_allowed(meant)) { return none }
+
   best = try candidates.min_by(candidate => edits(typed, candidate))
-  if edits(typed, best) <= max(best.char_count() / 3, 1) { best } else { none }
+  if edits(typed, best) <= slips_allowed(best) { best } else { none }
 }
+
+fn letters(word: Str) -> List<Char> { unicode.fold_full(word).char_list() }
+
+fn slips_allowed(meant: Str) -> Int { max(meant.char_count() / 3, 1) }
 
 // How many letters have to be added, dropped, changed or swapped to turn one word into the other.
 fn edits(typed: Str, meant: Str) -> Int {
-  (from, to) = (unicode.fold_full(typed).char_list(), unicode.fold_full(meant).char_list())
+  (from, to) = (letters(typed), letters(meant))
   var earlier = List<Int>(), previous = List.filled_by(to.size + 1, count => Int(count))
   for i, letter in from {
     invariant previous.size == to.size + 1 and (i == 0 or earlier.size == to.size + 1)
@@ -105,6 +113,12 @@ test "a slip of the pen is recognized, and a different word isn't" {
   expect closest("oto", ["Pip", "Otto"]) == "Otto"
   expect closest("purple", meanings.keys()) is none
   expect closest("otto", []) is none
+}
+
+test "a word is recognized with as many extra letters as slips are allowed" {
+  expect closest("marigolddd", ["cup", "marigold"]) == "marigold"
+  expect closest("marigoldddd", ["cup", "marigold"]) is none
+  expect closest("strausss", ["Strauß"]) == "Strauß"
 }
 
 test "a capital isn't counted as a slip, in any alphabet" {

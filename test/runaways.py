@@ -33,7 +33,7 @@ CROWD = " all" * 2_000_000
 
 
 def nested_mishaps(depth, body):
-    """One line that names mishaps, each causing the one before as `body` says, and one to start them."""
+    """A line of mishaps, each causing the one before as `body` says, and a line to start them."""
     outer = (f"; mishap m{n + 1}x {{ {body.format(f'm{n}x')} }}" for n in range(depth))
     return f"mishap m0x {{ }}{''.join(outer)}\nm{depth}x"
 
@@ -70,4 +70,5 @@ for size in (20_000, 2_000_000):
         "mishap {0} {{ }}; {0}s": "40 characters",
         "repeat 9{} {{ }}": "I need a whole number",
     }.items():
-        check_refused(f"{size} letters in: {sentence}", f"{KNOWN}\n{sentence.format(word)}", 2, advice)
+        script = f"{KNOWN}\n{sentence.format(word)}"
+        check_refused(f"{size} letters in: {sentence}", script, 2, advice)
