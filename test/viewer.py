@@ -94,6 +94,7 @@ class Cloth:
         self.box = Box(*map(int, root.get("viewBox").split()))
         for child in root:
             self.paint(child, 0, 0, {}, self.box)
+        self.grounds = [mark for mark in reversed(self.marks) if mark.kind != "crack"]
 
     def paint(self, element, x, y, inherited, clip):
         assert set(element.attrib) <= ATTRIBUTES, element.attrib
@@ -133,6 +134,10 @@ class Cloth:
 
     def top_mark(self, x, y):
         return next(mark for mark in reversed(self.marks) if mark.covers(x, y))
+
+    def ground(self, x, y):
+        """The ink of the clay or glaze that would show at this place if there were no cracks."""
+        return next(mark.ink for mark in self.grounds if mark.covers(x, y))
 
     def shade(self, x, y):
         """The red, green and blue that show at this place."""
