@@ -86,7 +86,7 @@ def check_turns(cloth, band):
 
     turns = [
         [
-            (mark.kind, mark.color, mark.width, [(x - seam, y) for x, y in mark.points])
+            (mark.kind, mark.ink.rgb, mark.width, [(x - seam, y) for x, y in mark.points])
             for mark in marks[1:]
             if mark.box.right > seam and mark.box.left < seam + GIRTH
         ]

@@ -10,6 +10,7 @@ import xml.etree.ElementTree as tree
 
 GIRTH = 4000
 COLORS = {"#1b2563": "indigo", "#f5a915": "marigold", "#b8172f": "crimson", "#f8eed6": "cream"}
+DEEP = {"#060a26": "indigo", "#bd7c08": "marigold", "#820d1f": "crimson", "#b39c68": "cream"}
 BARE = "#85807a"
 
 # Anything else might hide or move a mark without this viewer's knowing, so it's refused.
@@ -25,7 +26,8 @@ class Ink:
     """One application of a color. The marks that share it don't darken where they overlap."""
 
     def __init__(self, code, opacity=1):
-        self.name = "bare" if code == BARE or opacity < 1 else COLORS[code]
+        self.name = "bare" if code == BARE or opacity < 1 else (COLORS | DEEP)[code]
+        self.is_deep = code in DEEP
         self.rgb, self.opacity = bytes.fromhex(code[1:]), opacity
 
 
