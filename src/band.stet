@@ -5,9 +5,11 @@
 import markup
 import ./crackle { Crackle, Piece, Width, girth }
 import ./glaze { Patch }
+import ./ground
 import ./mug { Mug }
 import ./palette { Color }
 import ./plane { whole }
+import ./shading
 
 pub type Turns = Int where 1 <= it <= 1000
 
@@ -58,7 +60,7 @@ fn glaze_layers(mug: Mug) -> List<Layer> {
     tint = coat.tint else continue
     var path = "", left = 0, right = 0
     for place in 0..coat.copies {
-      for at, point in mug.glaze.sides(Patch { coat: index, place }).flat_map(side => copy side) {
+      for at, point in mug.glaze.border(Patch { coat: index, place }) {
         x = whole(point.x)
         path.add("{if at == 0 { "M" } else { " " }}{x} {whole(point.y)}")
         left = min(left, x)
@@ -69,8 +71,9 @@ fn glaze_layers(mug: Mug) -> List<Layer> {
     }
 
     // The stroke is in the same color, and hides the hairline where one wave meets the next.
+    width = 2 * ground.spread
     drawing: Html =
-      "<path fill=\"{tint.hex}\" stroke=\"{tint.hex}\" stroke-width=\"12\" d=\"{path}\"/>"
+      "<path fill=\"{tint.hex}\" stroke=\"{tint.hex}\" stroke-width=\"{width}\" d=\"{path}\"/>"
     layers.push(Layer { drawing, left: left - overhang, right: right + overhang })
   }
 
@@ -80,10 +83,17 @@ fn glaze_layers(mug: Mug) -> List<Layer> {
 // One layer for each rub of dye. The oldest is on top, so each crack ends beneath the one that
 // stopped it.
 fn crack_layers(mug: Mug) -> List<Layer> {
+  deep = shading.deep_pieces(mug)
   generations(mug.crackle).map(generation => {
-    pieces = mug.crackle.pieces[generation.start..generation.end]
-    drawing = draw_cracks(pieces, generation.dye)
-    Layer { drawing, left: -overhang, right: girth + overhang }
+    // Its two shades take turns, so that the oldest is on top here too.
+    var drawings = List<Html>(), start = generation.start
+    for run in deep[generation.start..generation.end].chunks_by(is_deep => is_deep) {
+      pieces = mug.crackle.pieces[start..start + run.size]
+      drawings.push(draw_cracks(pieces, generation.dye, is_deep: run[0]))
+      start += run.size
+    }
+
+    Layer { drawing: Html.join(drawings.reversed()), left: -overhang, right: girth + overhang }
   })
 }
 
@@ -127,7 +137,7 @@ spec fn has_its_dye(generation: Generation, crackle: Crackle) -> Bool {
 // A path's text so far, and where it has left the pen.
 data Stroke { path: Text = "", pen: (Int, Int)? = none }
 
-fn draw_cracks(pieces: [Piece], dye: Color?) -> Html {
+fn draw_cracks(pieces: [Piece], dye: Color?, is_deep: Bool = false) -> Html {
   var strokes = Map<Width, Stroke>()
   for piece in pieces {
     edit stroke =
@@ -142,7 +152,8 @@ fn draw_cracks(pieces: [Piece], dye: Color?) -> Html {
     paths.push("<path stroke-width=\"{width}\" d=\"{stroke.path}\"/>")
   }
 
-  "<g fill=\"none\" stroke=\"{dye?.hex else bare_ink}\">{paths}</g>"
+  ink = (if is_deep { dye?.deep_hex } else { dye?.hex }) else bare_ink
+  "<g fill=\"none\" stroke=\"{ink}\">{paths}</g>"
 }
 
 // A crack with no dye in it is a hairline, in a gray that shows on every clay and glaze. It's

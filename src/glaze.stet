@@ -36,7 +36,7 @@ pub data Glaze { height: Height, coats: List<Coat> = [] } where coats.size <= ma
 
 const points_per_side = 140
 
-fn Coat.gap(self) -> F64 { F64(girth) / F64(@copies) }
+pub fn Coat.gap(self) -> F64 { F64(girth) / F64(@copies) }
 
 fn Coat.radius(self, height: Height) -> F64 { F64(@size * height) / 200.0 }
 
@@ -95,3 +95,6 @@ pub fn Glaze.sides(self, patch: Patch) -> List<List<Point>> {
     Point { x: center.x + radius * point.x, y: center.y + radius * point.y }
   }))
 }
+
+// The corners of the shape that's printed for a patch.
+pub fn Glaze.border(self, patch: Patch) -> List<Point> { @sides(patch).flat_map(side => copy side) }

@@ -17,6 +17,9 @@ pub type Mug {
   pub readonly crackle: Crackle,
   pub readonly heat: Heat,
   rng: random.Rng,
+
+  // The pieces that one blow cracked round one coat, from each key's position up to its value.
+  pub readonly outlines: Map<Size, Size> = Map(),
 }
 
 pub fn Mug.new(clay: Color, height: Height, rng: random.Rng) -> Mug {
@@ -92,12 +95,15 @@ fn Mug.has_room(self, point: Point, angle: F64, room: F64) -> Bool {
 fn Mug.crack_edges(edit self) {
   for index in 0..@glaze.coats.size {
     if @glaze.coats[index].thickness == :thin { continue }
+    start = @crackle.pieces.size
     for place in 0..@glaze.coats[index].copies {
       patch = Patch { coat: index, place }
       for side in @glaze.sides(patch) {
         for _ in 0..8 { @crack_edge(patch, side) }
       }
     }
+
+    if @crackle.pieces.size > start { @outlines[start] = @crackle.pieces.size }
   }
 }
 

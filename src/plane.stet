@@ -16,6 +16,15 @@ pub fn Point.angle_to(self, other: Point) -> F64 { (other.y - @y).atan2(other.x 
 
 pub fn Point.distance_to(self, other: Point) -> F64 { (other.x - @x).hypot(other.y - @y) }
 
+// The distance to the nearest part of the straight line between two points.
+pub fn Point.distance_to_line(self, from: Point, to: Point) -> F64 {
+  (dx, dy) = (to.x - from.x, to.y - from.y)
+  if dx == 0.0 and dy == 0.0 { return @distance_to(from) }
+
+  share = (((@x - from.x) * dx + (@y - from.y) * dy) / (dx * dx + dy * dy)).clamp(0.0, 1.0)
+  @distance_to(Point { x: from.x + share * dx, y: from.y + share * dy })
+}
+
 pub fn whole(coordinate: F64) -> Int {
   coordinate.round_half_ceiling().to_int() else panic("a coordinate isn't a finite number")
 }

@@ -148,10 +148,10 @@ test "every showpiece prints, with cracks on every mug and dye in every crack" {
 test "each showpiece prints the cloth that it always has, byte for byte" {
   (file, digest) = each(
     ("bare-bones.mugs", "f487be6834fbb9b9"),
-    ("first-crack.mugs", "79c2078ec4499c1f"),
-    ("market-day.mugs", "6cf223ae984a2d55"),
-    ("night-draft.mugs", "e7716b418a4e371a"),
-    ("one-sneeze.mugs", "acaec3d062eeaefc"),
+    ("first-crack.mugs", "eb336ed954f6cc45"),
+    ("market-day.mugs", "deef92230bcbc849"),
+    ("night-draft.mugs", "9b85d626fba63413"),
+    ("one-sneeze.mugs", "a9de11ec47536c02"),
   )
   (_, source) = showpieces.first_where(showpiece => showpiece.0 == file) else panic("no such file")
   expect codec.hex(sha256.sha256(print_cloth(source, none, 4))[..8]) == digest
