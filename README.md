@@ -48,13 +48,13 @@ The colors are `indigo`, `marigold`, `crimson` and `cream`.
 |-|-|
 | `title "Market Day"`, `seed 7` | Name the cloth, and choose its luck. The seed is 1 if it's left out. |
 | `shelve a crimson tankard called Otto` | Puts a hot `eggcup`, `cup`, `mug` or `tankard` at the far end of the shelf. Each prints one band, and a taller one prints a wider band. Plain `shelve Otto` is a cream mug. |
-| `paint Otto with 3 thick marigold spots` | Paints 1 to 50 `spots`, `fans`, `spirals`, `leaves` or `waves` evenly round the mug, over any earlier coat. Glaze is `thick` and `clear` unless you say `thin` or a color. |
+| `paint Otto with 3 thick marigold spots` | Paints 1 to 50 `spots`, `fans`, `spirals`, `leaves` or `waves` evenly round the mug, over any earlier coat. Glaze is `thick` and `clear` unless you say `thin` or a color, which prints as a flat patch. |
 | `open the window` | A draft blows long streaks through thin glaze. Its ping can reach four more mugs. |
 | `drop a cold spoon in Otto` | Cracks a spider's web, which `up` and `turn` can aim. Its ping can reach three more. |
 | `tap Otto` | Just crazes the glaze. Its ping can reach two more. |
 | `sneeze at Otto` | Fires his handle down the rest of the shelf, cracking a plume on each mug. He has only one handle, so a second sneeze acts like a tap. |
 | `muffle Otto` | From now on, pings don't reach him, and so don't pass him. |
-| `rub indigo into Otto` | Dyes the cracks that exist so far and have no dye yet. A crack that's never dyed is a gray hairline. |
+| `rub indigo into Otto` | Dyes the cracks that exist so far and have no dye yet, so a crack keeps its first dye. A crack that's never dyed is a gray hairline. |
 | `mishap fright { tap it; sneeze }` | Names a mishap. Later, `fright at Otto` makes it happen to him. |
 | `repeat 3 times { tap Otto }` | Does it again. |
 | `when Otto cracks { sneeze }` | Sets a trap, which springs once, the next time that he cracks. |
@@ -76,7 +76,32 @@ dyes them all, and a mishap happens to `it` inside those blocks and to the first
 bold lines, and leaves fine veins in thin glaze. It also cools the mug, so each generation of cracks
 is finer and closer than the last. A mug is cold after four drafts or seven taps, and then nothing
 cracks it. A spoon or a handle leaves its best mark on a mug that hasn't cracked yet, and may leave
-no web or plume where the cracks or the glaze's edges are crowded.
+no web or plume where there's no room between the cracks or the glaze's edges. No crack crosses
+another, but two that stop on opposite sides of an older one may look like a crossing.
+
+**Dye on its own color.** Where a dyed crack lies on clay or glaze of its own color, it prints in a
+deeper shade. What counts is the color beneath it on the finished cloth, even from a coat that was
+painted after the rub. Within four pixels of a glaze's edge it may have either shade, so that an
+outline can keep to one.
+
+## Limits
+
+The potter refuses a script that passes one of these, as she does any faulty script.
+
+| At most | The line that she points at |
+|-|-|
+| 100 mugs | The `shelve` that's one too many |
+| 40 characters in the name of a mug or a mishap | Where it's given that name |
+| 50 coats on one mug | The `paint` that would add another |
+| 100,000 steps | The sentence outside all braces that was under way. A sprung trap belongs to the sentence that sprang it. |
+
+A step is one sentence happening to one mug: `paint`, `rub`, `muffle`, `when` or a mishap, named or
+not. Each round of a `repeat` is a step too, and `repeat 0` is one step. Sentences inside braces
+count each time that they run. Nothing else counts, so pings, a handle's later hits and blocks that
+never run are free.
+
+Faults that she finds by reading, which include the first two limits, come before the last two. Of
+those two she reports whichever is passed first, and steps on a tie.
 
 ## What's proved, and what's only tested
 
@@ -93,11 +118,16 @@ Only tested: the routes that cracks take, and that a blocked crack ends right be
 
 **Dye colors the cracks so far.** Proved:
 - A rub gives its color to every bare crack on the mugs that it's for, and changes no other. A
-  mishap leaves its new cracks bare. No step of a script moves a crack, loses one or recolors one.
+  mishap leaves its new cracks bare. No sentence moves a crack, loses one or recolors one.
 - When a band's pieces are grouped for drawing, each goes in just one group, which has its dye.
 
 Only tested: which mugs a sentence means, and the SVG's text. Tests read every piece back from the
 SVG, follow it from a script's `rub` to its color, and see that it's on top of the glaze.
+
+**Dye shows on its own color.** It's proved that, given what was found beneath each piece, steadying
+a line's shade only changes pieces beside an edge, and leaves none plain that would vanish. Only
+tested: finding what's beneath a piece, that the chosen shade reaches the SVG, that outlines don't
+flicker, and that each deep shade has a contrast of at least 1.3 with all four colors.
 
 **Patterns join.** It's proved that a layer's range of turns leaves out none that reaches the cloth,
 given how far the layer reaches. Only tested: that reach, that the SVG has the same glaze and cracks
@@ -124,9 +154,13 @@ words. Another test sees that all of a long story fits on the selvage.
 - Reading a script never crashes, whatever its bytes, and nor does the potter's explanation, short
   of running out of memory.
 - A script that's refused goes to the potter, the command exits with 1, and nothing is saved.
+- A name that's accepted has at most 40 characters. Counting a step fails just when 100,000 have
+  been counted, and no sentence adds more to the waiting blocks and traps than it counts steps.
 
-Only tested: which scripts are refused, what the potter says and on which line, that a script that's
-been read can be performed and drawn without a crash, that a failed save leaves the old cloth alone,
-that what's saved is the cloth, and that `--out` never overwrites the script. Arithmetic and indexes
-that aren't proved safe are checked as the program runs, and so is that each coordinate is a finite
-number, which the proofs about cracks assume.
+Only tested: which scripts are refused, what the potter says and on which line, and how soon. That
+includes the limits on mugs and coats, and what counts as a step, which is compared with a plain
+performer on random scripts. Also only tested: that a script that's been read can be performed and
+drawn without a crash, that a failed save leaves the old cloth alone, that what's saved is the
+cloth, and that `--out` never overwrites the script. Arithmetic and indexes that aren't proved safe
+are checked as the program runs, and so is that each coordinate is a finite number, which the proofs
+about cracks assume.
