@@ -4,7 +4,8 @@
 - Should the size of a script or a cloth be limited too? Neither is. A script is read whole before
   any step is counted, which takes up to 65 times its size in memory, so one of 50 MB could fill
   3 GB before the potter speaks. And 100 tankards, each with 50 coats of 50 colored fans, are within
-  the limits, but make 1 GB of SVG, which needs 2 GB of memory. One tap for each takes over a minute.
+  the limits, but make up to 1.2 GB of SVG, which needs 2.6 GB of memory. Tapping each once takes
+  over a minute.
 
 ## Rules that must always hold
 1. A crack stops when it meets an older one. It never crosses it, even at the back of the mug.
