@@ -1,23 +1,25 @@
 # Notes
 
 ## Open questions
-- Should the size of a script or a cloth be limited too? Neither is. A script is read whole before
-  any step is counted, which takes up to 65 times its size in memory, so one of 50 MB could fill
-  3 GB before the potter speaks. And 100 tankards, each with 50 coats of 50 colored fans, are within
-  the limits, but make up to 1.2 GB of SVG, which needs 2.6 GB of memory. Tapping each once takes
-  over a minute.
+None.
 
 ## Rules that must always hold
 1. A crack stops when it meets an older one. It never crosses it, even at the back of the mug.
 2. Dye colors only the cracks that exist so far, and never changes a crack that's already dyed.
 3. The pattern joins perfectly where it wraps round a mug.
 4. The same script and seed give the same cloth, byte for byte.
-5. The selvage reports every disaster, in the order that it happened.
+5. The selvage, or a tile's description, reports every disaster, in the order that it happened.
 6. A faulty script, or one that passes a limit, gets an explanation from the potter, with its line.
    It exits with 1 and saves nothing, so it never spoils a cloth that was saved earlier.
 7. The limits change no crack and no story of a script that's within them.
 8. Every dyed crack shows against whatever is beneath it, and looks the same on every turn, even
    across the seam.
+9. Tiles laid side by side and one below another make just the cloth's pattern, with no gap or
+   hairline, however the bands are rolled.
+10. Every band of a mug has that mug's very cracks, glaze and shades, and none spills onto another
+    band or a selvage.
+11. Without `roll`, `--tile`, `--girth` and `--width`, every cloth is byte for byte as it was before
+    they were added.
 
 ## Other rules
 - A mug or a mishap has to be named above any line that uses it, so no mishap can cause itself.
@@ -38,6 +40,12 @@
 - Copies of a motif merge where they overlap, and so does one that meets itself round the mug.
 - A sentence that names several mugs happens to each in turn. The traps that it sprang then go off,
   in the order that their mugs cracked, before the next sentence.
-- A short shelf is printed again, below itself, until the pattern is at least 800 pixels wide.
+- A mug that's named twice in a `roll` gets two bands.
+- Without `--width`, a short repeat is printed again, below itself, until the pattern is at least two
+  turns wide, which is 800 pixels.
+- With `--width`, the pattern's width is rounded to the nearest 4,000th of a turn.
+- `--measure` performs the whole script, so it refuses the same scripts, and the seed can decide
+  which traps roll a band. Options that are wrong together are wrong with it too.
+- A tile stretches to fill the box that it's shown in, so rounding to whole pixels leaves no gap.
 - The selvage counts an event that happens several times running, and grows to hold all the rest.
 - `--out` can't name the script itself, even one that's redirected to standard input.
