@@ -1,11 +1,21 @@
 import random
+import ./palette { Color }
 
 test "a short shelf is printed again until the cloth is wide enough, between its selvages" {
   mugs = [Mug(:indigo, 2400, random.new(1)), Mug(:crimson, 800, random.new(1))]
-  svg = unroll(mugs, Label { title: "Tea", seed: 1, story: ["Oops."] }, 3)
+  svg = unroll(mugs, [], Label { title: "Tea", seed: 1, story: ["Oops."] }, 3)
   expect svg.contains(`width="1200" height="1051"`)
   expect svg.count(`<use href="#mug0"`) == 3
   expect svg.contains(`<use href="#mug0" y="500"/>`)
   expect svg.contains(`<use href="#mug1" y="9300"/>`)
   expect svg.contains(`translate(0 10100)`)
+}
+
+test "the bands that were rolled take the shelf's place, and each mug is drawn once at most" {
+  mugs = [Color.indigo, Color.crimson, Color.marigold].map(clay => Mug(clay, 1000, random.new(1)))
+  rolled = [2, 0, 2].map(place => Band { place })
+  svg = unroll(mugs, rolled, Label { title: "Tea", seed: 1, story: [] }, 1)
+  printed = svg.split_text(`<use href="#mug`).list()[1..].map(rest => rest[..1])
+  expect printed.join("") == "202202202"
+  expect [0, 1, 2].map(place => svg.count("id=\"mug{place}\"")) == [1, 0, 1]
 }

@@ -80,6 +80,12 @@ test "the potter gives the limit that a script passes, and nothing is saved" wit
     (eggcups(101), 101, "100 mugs"),
     ("shelve Otto\nrepeat 200000 \{ tap }\nmishap {"o".repeat(41)} \{ tap }\n", 3, "40 characters"),
     ("shelve an eggcup called Otto\nrepeat 51 \{\n  paint Otto with a spot\n}\n", 3, "50 coats"),
+    (
+      "shelve Otto\nshelve Pip\nrepeat 100 times \{ roll all }\nrepeat 1 \{\n  roll Pip\n}\n",
+      5,
+      "200 bands",
+    ),
+    ("shelve Otto\nshelve Pip\nrepeat 99999 \{ }\nroll Otto and Pip\n", 4, "100,000 steps"),
     (at_every_limit + "muffle M1\n", 107, "100,000 steps"),
   )
   with_tool(() => {

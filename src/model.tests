@@ -4,6 +4,7 @@
 import random
 import ./cloth
 import ./glaze { Coat }
+import ./layout { Band }
 import ./mug { Aim, Blow, Heat, Mug }
 import ./palette { Color }
 import ./potter
@@ -29,6 +30,7 @@ type Line =
   | rub(Color, Who)
   | paint(Who)
   | muffle(Who)
+  | roll(Who)
   | oops(Who)  // The one named mishap.
   | repeat(Int, List<Line>)
   | when(Who, List<Line>)
@@ -37,7 +39,7 @@ fn random_lines(edit rng: random.Rng, count: Int, depth: Int, knows_oops: Bool) 
   var lines = List<Line>()
   while lines.size < count {
     who = Who.all[rng.below(Who.all.size)]
-    match rng.below(16) {
+    match rng.below(18) {
       0 => lines.push(:window(who))
       1 => lines.push(:spoon(who))
       2 | 3 | 4 => lines.push(:tap(who))
@@ -49,6 +51,7 @@ fn random_lines(edit rng: random.Rng, count: Int, depth: Int, knows_oops: Bool) 
         lines.push(:repeat(rng.below(3), random_lines(edit rng, 2, depth - 1, knows_oops)))
       13..=15 if depth > 0 and who != :unnamed =>
         lines.push(:when(who, random_lines(edit rng, 2, depth - 1, knows_oops)))
+      16 | 17 if who != :unnamed => lines.push(:roll(who))
       else => {}
     }
   }
@@ -67,6 +70,7 @@ fn written(lines: [Line]) -> Text {
       :rub(dye, who) => "rub {dye.name} into {who.words}"
       :paint(who) => "paint {who.words} with a crimson leaf"
       :muffle(who) => "muffle {who.words}"
+      :roll(who) => "roll {who.words}"
       :oops(who) => "oops at {who.words}"
       :repeat(rounds, inner) => "repeat {rounds} times \{\n{written(inner)}}"
       :when(who, inner) => "when {who.words} cracks \{\n{written(inner)}}"
@@ -81,6 +85,7 @@ type Model {
   muffled: List<Int> = [],
   handless: List<Int> = [],
   traps: List<(Int, List<Line>, Int)> = [],  // The mug, the block and its first line's number.
+  bands: List<Band> = [],
   story: List<Text> = [],
   steps: Int = 0,
   outer_line: Int = 0,
@@ -149,6 +154,11 @@ fn Model.perform(edit self, lines: [Line], it: Int?, first_number: Int) {
       :muffle(who) => for place in places_of(who, it) {
         @step()
         @muffled.push(place)
+      }
+      :roll(who) => for place in places_of(who, it) {
+        @step()
+        if @bands.size == 200 { fail Refusal { line: number, limit: "200 bands" } }
+        @bands.push(Band { place })
       }
       :oops(who) => for place in places_of(who, it) {
         @step()
@@ -250,7 +260,7 @@ fn expect_same_outcome(seed: Int, oops: [Line], lines: [Line]) {
   }
 
   label = Label { title: "Tea", seed, story: model.numbered_story() }
-  expect studio.print_cloth(source, none, 1) == cloth.unroll(model.mugs, label, 1)
+  expect studio.print_cloth(source, none, 1) == cloth.unroll(model.mugs, model.bands, label, 1)
 }
 
 test "a script prints the cloth and the story that a plain performer does" (seed: u32) {
@@ -275,4 +285,24 @@ test "a script at a limit is printed or refused, just as by a plain performer" (
   rehearsal.perform_script(lines) catch _ {}
   excess = [0, 1, rng.below(rehearsal.steps - 95)][rng.below(3)]
   expect_same_outcome(seed, oops, [Line.repeat(100_000 - rehearsal.steps + excess, [])] + lines)
+}
+
+test "a script that's near 200 bands is printed or refused, just as by a plain performer" (
+  seed: u32,
+) {
+  set_time_limit(120s)
+  var rng = random.new(seed)
+  oops = random_lines(edit rng, 2, 1, false) + [Line.roll(:it)]
+  lines = [Line.repeat(rng.between(48, 50), [:roll(:everyone), :paint(:bo)])]
+    + random_lines(edit rng, 3, 2, true)
+    + [Line.oops(Who.all[rng.below(Who.all.size)])]
+
+  // The last step, or the first that adds too much, is brought to the limit or just past it.
+  var rehearsal = Model(seed, oops)
+  rehearsal.perform_script(lines) catch _ {}
+  expect_same_outcome(
+    seed,
+    oops,
+    [Line.repeat(100_000 - rehearsal.steps + rng.below(2), [])] + lines,
+  )
 }

@@ -1,6 +1,6 @@
 // Everything that can be wrong with a script, and what the potter has to say about it.
 import unicode
-import ./limits { max_coats, max_mugs, max_name_chars, max_steps }
+import ./limits { max_bands, max_coats, max_mugs, max_name_chars, max_steps }
 import ./motif { Motif }
 import ./palette { Color }
 import ./vocabulary { Setting, Verb }
@@ -34,6 +34,7 @@ pub type Trouble =
   | too_many_mugs
   | long_name
   | too_many_coats(name: Text)
+  | too_many_bands
   | too_many_steps
 
 pub data Complaint { spot: Spot, trouble: Trouble }
@@ -78,6 +79,7 @@ fn Trouble.advice(self) -> Text {
     :long_name => "A name gets {max_name_chars} characters at most. I have to paint it on the foot."
     :too_many_coats(name) =>
       "{name} has {max_coats} coats already, and that's all a mug can take. It's a doorstop now."
+    :too_many_bands => "The repeat has {max_bands} bands already, and that's the whole table. I won't print the floor."
     :too_many_steps => "I stop at {max_steps.with_commas()} steps, and this is where I ran out. "
       + "Ask for less, and we can both go home."
   }

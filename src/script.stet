@@ -1,5 +1,5 @@
-// Reads a script. Every fault is found here but too many steps or coats, since those can depend on
-// which traps spring.
+// Reads a script. Every fault is found here but too many steps, coats or bands, since those can
+// depend on which traps spring.
 import unicode
 import ./details { Details, Kind, Named, Target }
 import ./glaze { Coat }
@@ -22,6 +22,7 @@ pub type Block = Size
 pub type Deed =
   | shelve(name: Text, vessel: Vessel, clay: Color)
   | paint(Coat, List<Target>)
+  | roll(List<Target>)
   | act(Action, List<Target>)
   | repeat(rounds: Int, Block)
   | cause(name: Text, Block, Target)
@@ -143,6 +144,10 @@ fn Parser.read_verb(edit self, verb: Verb, sentence: Sentence) {
     :when => {
       given = @details(sentence, verb, [:mugs, :cracks], needed: [:mugs, :cracks])
       @open_block(verb, first, :when(@targets(first, given)))
+    }
+    :roll => {
+      given = @details(sentence, verb, [:mugs], needed: [:mugs])
+      @order(first, :roll(@targets(first, given)))
     }
   }
 }

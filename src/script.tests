@@ -54,6 +54,8 @@ test "each fault is found on its line" {
   expect trouble_with("paint Otto with 51 spots") == (1, :bad_number("51", 1, 50))
   expect trouble_with("paint Otto with waves, tilt 5") == (1, :tilted_wave)
   expect trouble_with("rub clear") == (1, :missing("a color of dye", :rub))
+  expect trouble_with(each("roll", "when Otto cracks \{ roll }")) == (1, :missing("a mug", :roll))
+  expect trouble_with("shelve Roll") == (1, :reserved_name("Roll", :shelve))
   expect trouble_with("drop Otto") == (1, :missing("a spoon", :drop))
   expect trouble_with("shelve") == (1, :missing("a name", :shelve))
   expect trouble_with("shelve a cup") == (1, :reserved_name("cup", :shelve))

@@ -5,7 +5,8 @@ import ./cloth
 import ./crackle
 import ./details { Target }
 import ./glaze { Coat }
-import ./limits { max_coats, max_steps }
+import ./layout { Band }
+import ./limits { max_bands, max_coats, max_steps }
 import ./mug
 import ./potter { Complaint, Spot }
 import ./script { Action, Block, Order, Script, Seed }
@@ -30,7 +31,7 @@ pub fn print_cloth(source: [u8], seed: Seed?, turns: Turns) -> Text uses nothing
     story: studio.story(),
   }
 
-  cloth.unroll(studio.shelf.slots.map(slot => slot.mug), label, turns)
+  cloth.unroll(studio.shelf.slots.map(slot => slot.mug), studio.rolled, label, turns)
 }
 
 // A block that's under way. `it` is the mug that a named mishap or a trap is happening to.
@@ -51,6 +52,7 @@ type Studio {
   chronicle: Chronicle,
   agenda: List<Task> = [],
   traps: List<Trap> = [],
+  rolled: List<Band> = [],
   steps: Steps = 0,
 }
 
@@ -117,6 +119,10 @@ fn Studio.obey(edit self, order: Order, it: Place?) {
       (first, end) = @span(target, it)
       for place in first..end { @paint(coat, place, order.spot) }
     }
+    :roll(targets) => for target in targets {
+      (first, end) = @span(target, it)
+      for place in first..end { @roll(Band { place }, order.spot) }
+    }
     :act(action, targets) => @act(action, @count_places(targets, it))
     :repeat(0, _) => @count_step()
     :repeat(rounds, block) => @start_round(Task { block, it, rounds })
@@ -169,6 +175,19 @@ fn Studio.paint(edit self, coat: Coat, place: Place, spot: Spot) {
   }
 
   slot.mug.glaze.coats.push(coat)
+}
+
+fn Studio.roll(edit self, band: Band, spot: Spot) {
+  // A roll adds its band below the others, and is refused just when a limit has been reached.
+  claim fails == (old @steps == max_steps or old @rolled.size >= max_bands)
+  claim if succeeds { @rolled == old @rolled + [band] and @steps == old @steps + 1 }
+
+  // It does nothing to any mug, and isn't in the story.
+  claim @shelf == old @shelf and @chronicle == old @chronicle
+
+  @count_step()  // As with a coat, steps are the fault if both limits are passed at once.
+  if @rolled.size >= max_bands { fail Complaint { spot, trouble: :too_many_bands } }
+  @rolled.push(band)
 }
 
 fn Studio.act(edit self, action: Action, places: [Place]) {

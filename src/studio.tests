@@ -1,7 +1,7 @@
 import codec
 import sha256
 import ./palette { Color }
-import ./potter
+import ./potter { Trouble }
 
 const three_cups = "shelve eggcup Ann; shelve eggcup Bo; shelve eggcup Cy; paint all with 4 spots\n"
 
@@ -36,8 +36,10 @@ test "the same script and seed give the same cloth, and another seed doesn't" (s
 
 // The picture alone, since the selvage tells a named mishap from one that's written out.
 fn cloth_of(lines: Str) -> Text {
+  studio = after(lines)
   cloth.unroll(
-    after(lines).shelf.slots.map(slot => slot.mug),
+    studio.shelf.slots.map(slot => slot.mug),
+    studio.rolled,
     Label { title: "", seed: 1, story: [] },
     1,
   )
@@ -126,6 +128,43 @@ test "the same disaster again is counted, and a quiet day is remarked on" {
   expect after("").story() == ["Nothing went wrong. The potter is suspicious."]
 }
 
+test "a roll adds a band for each mug that it names, in order, from inside any braces" {
+  lines = """
+    roll Cy and Ann and Cy
+    mishap border \{ roll it }
+    when Bo cracks \{ roll it; repeat 2 \{ border at Ann } }
+    roll all; tap Bo; shelve Di; roll it
+    """
+  expect after(lines).rolled.map(band => Int(band.place)) == [2, 0, 2, 0, 1, 2, 1, 0, 0, 3]
+}
+
+test "if no roll happens, the cloth is as if there were none" {
+  expect cloth_of("tap Bo; when Ann cracks \{ roll it }; repeat 0 \{ roll Bo }")
+    == cloth_of("tap Bo")
+}
+
+test "a band shows the finished mug, and a roll isn't in the story" {
+  expect cloth_of("roll Bo; tap; paint Bo with a crimson fan; rub indigo")
+    == cloth_of("tap; paint Bo with a crimson fan; rub indigo; roll Bo")
+  expect after("repeat 2 \{ tap; roll Bo }").story() == after("repeat 2 \{ tap }").story()
+}
+
+test "the 201st band ranks with the 51st coat, and steps come first on a tie" {
+  (lines, line, trouble): (Str, Int, Trouble) = each(
+    ("repeat 200 \{ roll Bo }\nrepeat 1 \{\nroll Cy }", 4, :too_many_bands),
+    ("repeat 201 \{\npaint Bo with spots\nroll Ann and Bo and all }", 4, :too_many_bands),
+    ("repeat 201 \{\npaint Bo with spots\nroll all }", 3, :too_many_coats("Bo")),
+    ("repeat 200 \{ roll Bo }; repeat 99595 \{ }\nrepeat 1 \{\nroll all }", 4, :too_many_bands),
+    ("repeat 200 \{ roll Bo }; repeat 99596 \{ }\nrepeat 1 \{\nroll all }", 3, :too_many_steps),
+  )
+  _ = after(lines) catch Complaint(complaint) {
+    expect (complaint.spot.line, complaint.trouble) == (line, trouble)
+    return
+  }
+
+  panic("the script was accepted")
+}
+
 test "the title, the seed and the story reach the cloth" {
   svg = print_cloth(three_cups + "title \"Tea\"; tap Cy; rub cream", 9, 4)
   expect svg.contains(">TEA · GUARANTEED REAL ACCIDENTS · SEED 9<")
@@ -165,6 +204,7 @@ table Scrap | text: Str {
   spoon     | "drop spoon, up 0, turn 100\n"
   sneeze    | "sneeze at all\n"
   tap       | "tap it "
+  roll      | "roll all and it\n"
   rub       | "rub indigo;"
   name      | "mishap oops \{"
   named     | "mishap oops \{ when it cracks \{ open window; rub cream into it } }\n"

@@ -20,6 +20,7 @@ pub table Verb | example: Str {
   mishap       | "mishap fright \{ tap it; sneeze }"
   repeat       | "repeat 3 times \{ tap Otto }"
   when         | "when Otto cracks \{ sneeze }"
+  roll         | "roll Otto"
 }
 
 // A word that's followed by a number.

@@ -53,6 +53,7 @@ for shape, script in {
     check_refused(shape, SHELF + script, 3, STEPS)
 
 check_refused("paint for a crowd", SHELF + "paint with spots" + CROWD, 2, "50 coats")
+check_refused("a roll for a crowd", SHELF + "roll" + CROWD, 2, "200 bands")
 check_refused("a long shelf", "".join(f"shelve M{n}\n" for n in range(400_000)), 101, "100 mugs")
 
 # A word is compared with every name that it might have been, and these are as long as can be.
