@@ -6,6 +6,7 @@ import markup
 import ./crackle { Crackle, Piece, Width, girth }
 import ./glaze { Patch }
 import ./ground
+import ./layout { Pose }
 import ./mug { Mug }
 import ./palette { Color }
 import ./plane { whole }
@@ -21,8 +22,43 @@ const overhang = 200
 
 claim every piece: Piece { piece.dx.abs() + piece.width / 2 < overhang }
 
+// A band runs on this far under what follows it, so that no gap shows when the picture is scaled.
+pub const underlap = 40
+
+// The mug's band, cut to size, for a cloth that's just the shelf.
 pub fn draw(mug: Mug, place: Int, turns: Turns) -> Html {
   (length, height) = (turns * girth, mug.glaze.height)
+  clay: Html = "<rect width=\"{length}\" height=\"{height}\" fill=\"{mug.clay.hex}\"/>"
+  """
+    <svg id="mug{place}" width="{length}" height="{height}">
+    {stamp_layers(mug, place, turns, clay)}
+    </svg>
+
+    """
+}
+
+// The mug's band with a turn to spare, and running over every edge. `lay` cuts pieces from it.
+pub fn draw_uncut(mug: Mug, place: Int, turns: Turns) -> Html {
+  (length, height) = ((turns + 1) * girth + 2 * underlap, mug.glaze.height + 2 * underlap)
+  clay: Html = "<rect x=\"{-underlap}\" y=\"{-underlap}\" width=\"{length}\" height=\"{height}\" fill=\"{mug.clay.hex}\"/>"
+  "<g id=\"mug{place}\">\n{stamp_layers(mug, place, turns + 1, clay)}\n</g>\n"
+}
+
+// Poses a mug's uncut drawing, and prints the first `depth` of it from `top` down.
+//
+// The opacity is too close to 1 to change a color, but has a viewer finish the drawing before it
+// cuts it. Otherwise each layer's edge is softened by itself, and the clay shows as a hairline
+// wherever glaze meets glaze between two pixels.
+pub fn lay(mug: Mug, place: Int, pose: Pose, turns: Turns, top: Int, depth: Int) -> Html {
+  length = turns * girth
+  (along, down) = (pose.along(length), pose.down(mug.glaze.height))
+  """
+    <svg y="{top}" width="{length}" height="{depth}"><use href="#mug{place}" transform="matrix({along.sign} 0 0 {down.sign} {along.offset} {down.offset})" opacity="0.999"/></svg>
+
+    """
+}
+
+fn stamp_layers(mug: Mug, place: Int, turns: Size, clay: Html) -> Html {
   var definitions = List<Html>(), stamps = List<Html>()
   for index, layer in glaze_layers(mug) + crack_layers(mug) {
     definitions.push("<g id=\"mug{place}-{index}\">{layer.drawing}</g>\n")
@@ -32,18 +68,11 @@ pub fn draw(mug: Mug, place: Int, turns: Turns) -> Html {
     }
   }
 
-  """
-    <svg id="mug{place}" width="{length}" height="{height}">
-    <defs>{definitions}</defs>
-    <rect width="{length}" height="{height}" fill="{mug.clay.hex}"/>
-    {stamps}
-    </svg>
-
-    """
+  "<defs>{definitions}</defs>\n{clay}\n{stamps}"
 }
 
 // The first turn at which to stamp a layer, and the one after the last.
-fn turns_in_view(layer: Layer, turns: Turns) -> (Int, Int) {
+fn turns_in_view(layer: Layer, turns: Size) -> (Int, Int) {
   // No turn is left out that would put any of the layer on the cloth, even from beyond its ends.
   claim every turn: Int {
     if layer.right + turn * girth >= 0 and layer.left + turn * girth < turns * girth {

@@ -1,6 +1,6 @@
 // Lays out the whole length of cloth, with the repeat printed between two selvages.
 import markup
-import ./band { Turns }
+import ./band { Turns, underlap }
 import ./crackle { girth }
 import ./layout { Band }
 import ./mug { Mug }
@@ -18,18 +18,30 @@ pub fn unroll(mugs: [Mug], rolled: [Band], label: Label, turns: Turns) -> Text {
   length = turns * girth
   top = selvage.top(label, length)
   bottom = selvage.bottom(label, length)
+
+  // The plain shelf needs no posing, and somebody may have kept its cloth, so its bytes are fixed.
+  is_plain = rolled.is_empty()
   var drawings = List<Html>(), passes = List<Html>(), y = top.width
   for place, mug in mugs {
-    if repeat.any(each => each.place == place) { drawings.push(band.draw(mug, place, turns)) }
+    if is_plain {
+      drawings.push(band.draw(mug, place, turns))
+    } else if repeat.any(each => each.place == place) {
+      drawings.push(band.draw_uncut(mug, place, turns))
+    }
   }
 
   while y - top.width < least_width {
-    for Band { place } in repeat {
+    for Band { place, pose } in repeat {
       mug = mugs[place]
+      depth = mug.glaze.height + underlap
+      if is_plain {
+        clay: Html =
+          "<rect y=\"{y}\" width=\"{length}\" height=\"{depth}\" fill=\"{mug.clay.hex}\"/>"
+        passes.push("{clay}<use href=\"#mug{place}\" y=\"{y}\"/>\n")
+      } else {
+        passes.push(band.lay(mug, place, pose, turns, y, depth))
+      }
 
-      // This runs on under the next band, so that no gap shows when the picture is scaled.
-      clay: Html = "<rect y=\"{y}\" width=\"{length}\" height=\"{mug.glaze.height + 40}\" fill=\"{mug.clay.hex}\"/>"
-      passes.push("{clay}<use href=\"#mug{place}\" y=\"{y}\"/>\n")
       y += mug.glaze.height
     }
   }

@@ -23,6 +23,8 @@ pub table Kind | label: Str {
   window       | "the window"
   spoon        | "a spoon"
   cracks       | "the word 'cracks'"
+  mirrored     | "the word 'mirrored'"
+  upturned     | "the word 'upturned'"
 }
 
 pub data Details {
@@ -86,7 +88,7 @@ fn Details.note(edit self, word: Word, mugs: Map<Text, Named>) -> Kind? {
     :vessel(vessel) => @vessel = vessel
     :it => @targets.push(:it)
     :all => @targets.push(:all)
-    :clear | :setting(_) | :prop(_) | :verb(_) | :filler => {}
+    :clear | :setting(_) | :prop(_) | :flip(_) | :verb(_) | :filler => {}
   }
 
   kind_of(meaning)
@@ -105,6 +107,8 @@ table kind_of(meaning: Meaning) -> Kind? {
   :prop(:window)      => :window
   :prop(:spoon)       => :spoon
   :prop(:cracks)      => :cracks
+  :flip(:mirrored)    => :mirrored
+  :flip(:upturned)    => :upturned
   :verb(_) or :filler => none
 }
 

@@ -4,7 +4,7 @@
 import random
 import ./cloth
 import ./glaze { Coat }
-import ./layout { Band }
+import ./layout { Band, Pose }
 import ./mug { Aim, Blow, Heat, Mug }
 import ./palette { Color }
 import ./potter
@@ -30,7 +30,7 @@ type Line =
   | rub(Color, Who)
   | paint(Who)
   | muffle(Who)
-  | roll(Who)
+  | roll(Who, Pose)
   | oops(Who)  // The one named mishap.
   | repeat(Int, List<Line>)
   | when(Who, List<Line>)
@@ -51,7 +51,10 @@ fn random_lines(edit rng: random.Rng, count: Int, depth: Int, knows_oops: Bool) 
         lines.push(:repeat(rng.below(3), random_lines(edit rng, 2, depth - 1, knows_oops)))
       13..=15 if depth > 0 and who != :unnamed =>
         lines.push(:when(who, random_lines(edit rng, 2, depth - 1, knows_oops)))
-      16 | 17 if who != :unnamed => lines.push(:roll(who))
+      16 | 17 if who != :unnamed => {
+        (is_mirrored, is_upturned) = (rng.chance(0.5), rng.chance(0.5))
+        lines.push(:roll(who, Pose { turn: rng.below(101), is_mirrored, is_upturned }))
+      }
       else => {}
     }
   }
@@ -70,7 +73,9 @@ fn written(lines: [Line]) -> Text {
       :rub(dye, who) => "rub {dye.name} into {who.words}"
       :paint(who) => "paint {who.words} with a crimson leaf"
       :muffle(who) => "muffle {who.words}"
-      :roll(who) => "roll {who.words}"
+      :roll(who, pose) => "roll {who.words}, turn {pose.turn}"
+        + (if pose.is_upturned { ", upturned" } else { "" })
+        + (if pose.is_mirrored { ", mirrored" } else { "" })
       :oops(who) => "oops at {who.words}"
       :repeat(rounds, inner) => "repeat {rounds} times \{\n{written(inner)}}"
       :when(who, inner) => "when {who.words} cracks \{\n{written(inner)}}"
@@ -155,10 +160,10 @@ fn Model.perform(edit self, lines: [Line], it: Int?, first_number: Int) {
         @step()
         @muffled.push(place)
       }
-      :roll(who) => for place in places_of(who, it) {
+      :roll(who, pose) => for place in places_of(who, it) {
         @step()
         if @bands.size == 200 { fail Refusal { line: number, limit: "200 bands" } }
-        @bands.push(Band { place })
+        @bands.push(Band { place, pose })
       }
       :oops(who) => for place in places_of(who, it) {
         @step()
@@ -292,8 +297,8 @@ test "a script that's near 200 bands is printed or refused, just as by a plain p
 ) {
   set_time_limit(120s)
   var rng = random.new(seed)
-  oops = random_lines(edit rng, 2, 1, false) + [Line.roll(:it)]
-  lines = [Line.repeat(rng.between(48, 50), [:roll(:everyone), :paint(:bo)])]
+  oops = random_lines(edit rng, 2, 1, false) + [Line.roll(:it, Pose {})]
+  lines = [Line.repeat(rng.between(48, 50), [:roll(:everyone, Pose {}), :paint(:bo)])]
     + random_lines(edit rng, 3, 2, true)
     + [Line.oops(Who.all[rng.below(Who.all.size)])]
 

@@ -3,6 +3,7 @@
 import unicode
 import ./details { Details, Kind, Named, Target }
 import ./glaze { Coat }
+import ./layout { Pose }
 import ./limits { max_mugs, max_name_chars }
 import ./motif { Motif }
 import ./mug { Aim }
@@ -22,7 +23,7 @@ pub type Block = Size
 pub type Deed =
   | shelve(name: Text, vessel: Vessel, clay: Color)
   | paint(Coat, List<Target>)
-  | roll(List<Target>)
+  | roll(Pose, List<Target>)
   | act(Action, List<Target>)
   | repeat(rounds: Int, Block)
   | cause(name: Text, Block, Target)
@@ -146,8 +147,14 @@ fn Parser.read_verb(edit self, verb: Verb, sentence: Sentence) {
       @open_block(verb, first, :when(@targets(first, given)))
     }
     :roll => {
-      given = @details(sentence, verb, [:mugs], needed: [:mugs])
-      @order(first, :roll(@targets(first, given)))
+      given = @details(sentence, verb, [:mugs, :turn, :mirrored, :upturned], needed: [:mugs])
+      pose = Pose {
+        turn: given.number(:turn, 0, 100) else 0,
+        is_mirrored: given.given.has(:mirrored),
+        is_upturned: given.given.has(:upturned),
+      }
+
+      @order(first, :roll(pose, @targets(first, given)))
     }
   }
 }

@@ -37,6 +37,10 @@ test "sentences become deeds" {
     )
   expect last_deed("drop a cold spoon in Pip and Otto, up 20")
     == :act(:suffer(:spoon(Aim { up: 20 })), [:mug(1), :mug(0)])
+  expect last_deed("roll Pip") == :roll(Pose {}, [:mug(1)])
+  expect last_deed("roll MIRRORED it, turn 50")
+    == :roll(Pose { turn: 50, is_mirrored: true }, [:it])
+  expect last_deed("roll all upturned") == :roll(Pose { is_upturned: true }, [:all])
   expect parse(shelved + "seed 12; title \"Tea\"")
     is Script { title: some("Tea"), seed: some(12), .. }
 }
@@ -55,7 +59,6 @@ test "each fault is found on its line" {
   expect trouble_with("paint Otto with waves, tilt 5") == (1, :tilted_wave)
   expect trouble_with("rub clear") == (1, :missing("a color of dye", :rub))
   expect trouble_with(each("roll", "when Otto cracks \{ roll }")) == (1, :missing("a mug", :roll))
-  expect trouble_with("shelve Roll") == (1, :reserved_name("Roll", :shelve))
   expect trouble_with("drop Otto") == (1, :missing("a spoon", :drop))
   expect trouble_with("shelve") == (1, :missing("a name", :shelve))
   expect trouble_with("shelve a cup") == (1, :reserved_name("cup", :shelve))
@@ -69,6 +72,17 @@ test "each fault is found on its line" {
     trouble: :empty_shelf,
     ..,
   }
+}
+
+test "each fault in a roll is found, and its words can't be names" {
+  expect trouble_with("roll mirrored") == (1, :missing("a mug", :roll))
+  expect trouble_with("roll Otto, turn 101") == (1, :bad_number("101", 0, 100))
+  expect trouble_with("roll Otto, tilt 5") == (1, :out_of_place("tilt", :roll))
+  expect trouble_with("roll Otto mirored") == (1, :unknown("mirored", "mirrored"))
+  expect trouble_with("roll Otto upturned upturned") == (1, :said_twice("the word 'upturned'"))
+  expect trouble_with("paint Otto with fans, mirrored") == (1, :out_of_place("mirrored", :paint))
+  word = each("Roll", "mirrored", "upturned")
+  expect trouble_with("shelve {word}") == (1, :reserved_name(word, :shelve))
 }
 
 test "each fault in a block is found on its line" {

@@ -119,9 +119,9 @@ fn Studio.obey(edit self, order: Order, it: Place?) {
       (first, end) = @span(target, it)
       for place in first..end { @paint(coat, place, order.spot) }
     }
-    :roll(targets) => for target in targets {
+    :roll(pose, targets) => for target in targets {
       (first, end) = @span(target, it)
-      for place in first..end { @roll(Band { place }, order.spot) }
+      for place in first..end { @roll(Band { place, pose }, order.spot) }
     }
     :act(action, targets) => @act(action, @count_places(targets, it))
     :repeat(0, _) => @count_step()

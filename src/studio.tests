@@ -204,7 +204,7 @@ table Scrap | text: Str {
   spoon     | "drop spoon, up 0, turn 100\n"
   sneeze    | "sneeze at all\n"
   tap       | "tap it "
-  roll      | "roll all and it\n"
+  roll      | "roll all and it, turn 100, mirrored, upturned\n"
   rub       | "rub indigo;"
   name      | "mishap oops \{"
   named     | "mishap oops \{ when it cracks \{ open window; rub cream into it } }\n"

@@ -20,13 +20,15 @@ pub table Verb | example: Str {
   mishap       | "mishap fright \{ tap it; sneeze }"
   repeat       | "repeat 3 times \{ tap Otto }"
   when         | "when Otto cracks \{ sneeze }"
-  roll         | "roll Otto"
+  roll         | "roll Otto, turn 50, mirrored"
 }
 
 // A word that's followed by a number.
 pub type Setting = size | up | turn | tilt
 
 pub type Prop = window | spoon | cracks
+
+pub type Flip = mirrored | upturned
 
 pub type Meaning =
   | verb(Verb)
@@ -37,6 +39,7 @@ pub type Meaning =
   | vessel(Vessel)
   | setting(Setting)
   | prop(Prop)
+  | flip(Flip)
   | it
   | all
   | filler  // It's only there to make the sentence read well.
@@ -54,6 +57,7 @@ fn list_words() -> Map<Text, Meaning> {
   for vessel in Vessel.all { words[vessel.name] = :vessel(vessel) }
   for setting in Setting.all { words[setting.name] = :setting(setting) }
   for prop in Prop.all { words[prop.name] = :prop(prop) }
+  for flip in Flip.all { words[flip.name] = :flip(flip) }
   for filler in fillers { words[filler] = :filler }
   for motif in Motif.all {
     words[motif.name] = :motif(motif)

@@ -16,7 +16,7 @@ BARE = "#85807a"
 # Anything else might hide or move a mark without this viewer's knowing, so it's refused.
 ATTRIBUTES = set("""
     id href x y width height viewBox transform d cx cy r fill stroke stroke-width stroke-opacity
-    stroke-linecap stroke-linejoin font-family font-size font-weight""".split())
+    opacity stroke-linecap stroke-linejoin font-family font-size font-weight""".split())
 
 Box = collections.namedtuple("Box", "left top right bottom")
 Line = collections.namedtuple("Line", "x y size text")
@@ -98,20 +98,26 @@ class Cloth:
             self.paint(child, 0, 0, {}, self.box)
         self.grounds = [mark for mark in reversed(self.marks) if mark.kind != "crack"]
 
-    def paint(self, element, x, y, inherited, clip):
+    def paint(self, element, x, y, inherited, clip, signs=(1, 1)):
+        """`x` and `y` are where the element's origin is, and a sign is -1 if that axis is flipped."""
         assert set(element.attrib) <= ATTRIBUTES, element.attrib
+        assert float(element.get("opacity", 1)) * 255 > 254.5, "this would change a color"
         tag, style = element.tag.split("}")[1], {**inherited, **element.attrib}
-        move = re.fullmatch(r"translate\((\d+) (\d+)\)", element.get("transform", "translate(0 0)"))
-        x += int(element.get("x", 0)) + int(move[1])
-        y += int(element.get("y", 0)) + int(move[2])
-        right, bottom = x + int(element.get("width", 0)), y + int(element.get("height", 0))
+        transform = element.get("transform", "translate(0 0)").replace("translate(", "matrix(1 0 0 1 ")
+        move = re.fullmatch(r"matrix\((-?1) 0 0 (-?1) (-?\d+) (-?\d+)\)", transform)
+        x, y = x + signs[0] * int(move[3]), y + signs[1] * int(move[4])
+        signs = flip_x, flip_y = signs[0] * int(move[1]), signs[1] * int(move[2])
+        x, y = x + flip_x * int(element.get("x", 0)), y + flip_y * int(element.get("y", 0))
+        right = x + flip_x * int(element.get("width", 0))
+        bottom = y + flip_y * int(element.get("height", 0))
         if tag == "svg":
+            assert clip == self.box and signs == (1, 1), "a band is inside another"
             clip = Box(x, y, right, bottom)
             self.bands.append(clip)
 
         if tag in ("svg", "g", "use"):
             for child in [self.ids[element.get("href")[1:]]] if tag == "use" else element:
-                self.paint(child, x, y, style, clip)
+                self.paint(child, x, y, style, clip, signs)
         elif tag == "rect":
             corners = [(x, y), (right, y), (right, bottom), (x, bottom)]
             self.marks.append(Mark("rect", Ink(style["fill"]), corners, 0, clip))
@@ -122,7 +128,7 @@ class Cloth:
             assert opacity > 0
             ink = Ink(style["stroke"], opacity)
             for line in lines_of(element.get("d")):
-                points = [(x + across, y + down) for across, down in line]
+                points = [(x + flip_x * across, y + flip_y * down) for across, down in line]
                 self.marks.append(Mark(kind, ink, points, int(style["stroke-width"]), clip))
         elif tag == "text":
             self.texts.append(Line(x, y, int(style["font-size"]), element.text))
