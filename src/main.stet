@@ -2,6 +2,7 @@
 import cli
 import io
 import ./band { Turns }
+import ./format { Format, default_turns }
 import ./potter
 import ./script { Seed }
 import ./studio
@@ -11,11 +12,16 @@ data Options {
   script: cli.FileOrDash,  // the script, or - for standard input
   out: cli.File?,          // save the cloth here, and don't print it
   seed: Seed?,             // use this seed in place of the script's
-  turns: Turns = 4,        // how many times each mug rolls along the cloth
-}
+  turns: Turns?,           // how many times each mug rolls along the cloth, or else 4
+  tile: Bool,              // print the repeat just once, one turn long, with no selvage
+} where not tile or turns is none, "--tile is one turn long, so it can't have --turns"
 
 Options is cli.Cli {
   script as "SCRIPT", out as "-o --out FILE", seed as "--seed N", turns as "--turns N"
+}
+
+fn Options.format(self) -> Format {
+  Format { turns: if @tile { 1 } else { @turns else default_turns }, is_tile: @tile }
 }
 
 // `replaced` is what the cloth is going to be saved over, if anything.
@@ -52,7 +58,7 @@ fn main() -> u8 {
     }
   }
 
-  svg = studio.print_cloth(source, options.seed, options.turns) catch complaint {
+  svg = studio.print_cloth(source, options.seed, options.format()) catch complaint {
     io.print_error(potter.explain(complaint, options.script.text(), source))
     return 1
   }

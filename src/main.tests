@@ -10,12 +10,13 @@ fn with_tool(scene: fn()) {
 
 test "the cloth is printed or saved" with scenarios {
   with_tool(() => {
-    svg = studio.print_cloth(good, none, 4)
+    svg = studio.print_cloth(good, none, Format {})
     expect run_command("good") == CommandResult { stdout: svg }
     expect run_command("-", input: good) == CommandResult { stdout: svg }
     expect run_command("good -o old.svg") == CommandResult {}
     expect read_file("old.svg") == svg
-    expect run_command("good --seed 9 --turns 2").stdout == studio.print_cloth(good, 9, 2)
+    expect run_command("good --seed 9 --turns 2").stdout
+      == studio.print_cloth(good, 9, Format { turns: 2 })
   })
 }
 
@@ -43,6 +44,15 @@ test "a wrong command line exits with 2, and a failed save with 3" with scenario
 
     expect read_file("good") == good
     expect run_command("good -o nowhere/cloth.svg").exit_code == 3
+  })
+}
+
+test "options that are wrong together exit with 2, and are named" with scenarios {
+  (arguments, named) = each(("--tile --turns 4", "--turns"), ("--turns 1 --tile", "--tile"))
+  with_tool(() => {
+    ran = run_command("good {arguments} -o old.svg")
+    expect ran.exit_code == 2 and ran.stdout.is_empty() and ran.stderr.contains(named)
+    expect read_file("old.svg") == "old"
   })
 }
 

@@ -3,6 +3,7 @@
 // story.
 import random
 import ./cloth
+import ./format { Format }
 import ./glaze { Coat }
 import ./layout { Band, Pose }
 import ./mug { Aim, Blow, Heat, Mug }
@@ -255,7 +256,7 @@ fn expect_same_outcome(seed: Int, oops: [Line], lines: [Line]) {
     """
   var model = Model(seed, oops)
   model.perform_script(lines) catch refusal {
-    _ = studio.print_cloth(source, none, 1) catch complaint {
+    _ = studio.print_cloth(source, none, Format { turns: 1 }) catch complaint {
       expect complaint.spot.line == refusal.line
       expect potter.explain(complaint, "x", source).contains(refusal.limit)
       return
@@ -265,7 +266,8 @@ fn expect_same_outcome(seed: Int, oops: [Line], lines: [Line]) {
   }
 
   label = Label { title: "Tea", seed, story: model.numbered_story() }
-  expect studio.print_cloth(source, none, 1) == cloth.unroll(model.mugs, model.bands, label, 1)
+  expect studio.print_cloth(source, none, Format { turns: 1 })
+    == cloth.unroll(model.mugs, model.bands, label, Format { turns: 1 })
 }
 
 test "a script prints the cloth and the story that a plain performer does" (seed: u32) {

@@ -1,9 +1,9 @@
 // Performs a script.
-import ./band { Turns }
 import ./chronicle { Chronicle }
 import ./cloth
 import ./crackle
 import ./details { Target }
+import ./format { Format }
 import ./glaze { Coat }
 import ./layout { Band }
 import ./limits { max_bands, max_coats, max_steps }
@@ -18,7 +18,7 @@ const default_title = "Cloth from Cracking Mugs"
 
 // Returns the SVG. It can reach no clock, file or source of chance, so only its arguments decide
 // what the cloth looks like. A seed that's given here overrides the script's.
-pub fn print_cloth(source: [u8], seed: Seed?, turns: Turns) -> Text uses nothing {
+pub fn print_cloth(source: [u8], seed: Seed?, format: Format) -> Text uses nothing {
   // The claims about cracks and dye are on these two, and there's no way round them.
   claim never uses crackle.Crackle.add except [mug.Mug.strike]
   claim never uses crackle.Crackle.rub except [Studio.act]
@@ -31,7 +31,7 @@ pub fn print_cloth(source: [u8], seed: Seed?, turns: Turns) -> Text uses nothing
     story: studio.story(),
   }
 
-  cloth.unroll(studio.shelf.slots.map(slot => slot.mug), studio.rolled, label, turns)
+  cloth.unroll(studio.shelf.slots.map(slot => slot.mug), studio.rolled, label, format)
 }
 
 // A block that's under way. `it` is the mug that a named mishap or a trap is happening to.

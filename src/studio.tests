@@ -28,10 +28,11 @@ test "'it' is the mug that was shelved last, and 'all' is those shelved so far" 
 
 test "the same script and seed give the same cloth, and another seed doesn't" (seed: Seed) {
   source = three_cups + "open window; rub indigo"
-  svg = print_cloth(source, seed, 1)
-  expect svg == print_cloth(source + "\nseed {seed}", none, 1)
-  expect svg == print_cloth(source + "\nseed 5", seed, 1)
-  expect svg.cut_text("GUARANTEED").0 != print_cloth(source, seed ^ 1, 1).cut_text("GUARANTEED").0
+  svg = print_cloth(source, seed, Format { turns: 1 })
+  expect svg == print_cloth(source + "\nseed {seed}", none, Format { turns: 1 })
+  expect svg == print_cloth(source + "\nseed 5", seed, Format { turns: 1 })
+  expect svg.cut_text("GUARANTEED").0
+    != print_cloth(source, seed ^ 1, Format { turns: 1 }).cut_text("GUARANTEED").0
 }
 
 // The picture alone, since the selvage tells a named mishap from one that's written out.
@@ -41,7 +42,7 @@ fn cloth_of(lines: Str) -> Text {
     studio.shelf.slots.map(slot => slot.mug),
     studio.rolled,
     Label { title: "", seed: 1, story: [] },
-    1,
+    Format { turns: 1 },
   )
 }
 
@@ -166,7 +167,7 @@ test "the 201st band ranks with the 51st coat, and steps come first on a tie" {
 }
 
 test "the title, the seed and the story reach the cloth" {
-  svg = print_cloth(three_cups + "title \"Tea\"; tap Cy; rub cream", 9, 4)
+  svg = print_cloth(three_cups + "title \"Tea\"; tap Cy; rub cream", 9, Format {})
   expect svg.contains(">TEA · GUARANTEED REAL ACCIDENTS · SEED 9<")
   expect svg.contains(">[1] Somebody tapped Cy. [2] In went cream, all round.<")
 }
@@ -193,7 +194,7 @@ test "each showpiece prints the cloth that it always has, byte for byte" {
     ("one-sneeze.mugs", "a9de11ec47536c02"),
   )
   (_, source) = showpieces.first_where(showpiece => showpiece.0 == file) else panic("no such file")
-  expect codec.hex(sha256.sha256(print_cloth(source, none, 4))[..8]) == digest
+  expect codec.hex(sha256.sha256(print_cloth(source, none, Format {}))[..8]) == digest
 }
 
 // Scraps of script, which make sense in some orders and not in others.
@@ -218,7 +219,7 @@ table Scrap | text: Str {
 test "any script makes a cloth or is explained" (scraps: [Scrap; 6], has_mug: Bool) {
   source =
     (if has_mug { "shelve eggcup Ann\n" } else { "" }) + scraps.map(scrap => scrap.text).join("")
-  svg = print_cloth(source, none, 1) catch complaint {
+  svg = print_cloth(source, none, Format { turns: 1 }) catch complaint {
     expect 1 <= complaint.spot.line <= source.lines().size
     expect potter.explain(complaint, "x", source).lines().size == 4
     return

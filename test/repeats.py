@@ -96,3 +96,8 @@ for seed in range(8):
     cloth = Cloth(script, 2)
     top = cloth.bands[0].top
     check_pattern(cloth, rolls, top, top + -(-8000 // height) * height, rng)
+
+    # A tile passes the same checks as each turn of the cloth, so tiles make just that pattern.
+    tile = Cloth(script, None, options="--tile")
+    assert tile.box == (0, 0, GIRTH, height) and not tile.texts
+    check_pattern(tile, rolls, 0, height, rng)

@@ -16,7 +16,8 @@ BARE = "#85807a"
 # Anything else might hide or move a mark without this viewer's knowing, so it's refused.
 ATTRIBUTES = set("""
     id href x y width height viewBox transform d cx cy r fill stroke stroke-width stroke-opacity
-    opacity stroke-linecap stroke-linejoin font-family font-size font-weight""".split())
+    opacity preserveAspectRatio stroke-linecap stroke-linejoin
+    font-family font-size font-weight""".split())
 
 Box = collections.namedtuple("Box", "left top right bottom")
 Line = collections.namedtuple("Line", "x y size text")
@@ -86,8 +87,9 @@ def lines_of(path):
 class Cloth:
     """`marks` are in the order that they're painted, and `bands` go down the cloth."""
 
-    def __init__(self, script, turns, seed=1):
-        command = [os.environ["PROGRAM"], "-", "--turns", str(turns), "--seed", str(seed)]
+    def __init__(self, script, turns, seed=1, options=""):
+        command = [os.environ["PROGRAM"], "-", "--seed", str(seed), *options.split()]
+        command += ["--turns", str(turns)] if turns else []
         ran = subprocess.run(command, input=script.encode(), stdout=subprocess.PIPE, check=True)
         self.svg = ran.stdout
         self.marks, self.bands, self.texts, self.title = [], [], [], None
@@ -135,7 +137,7 @@ class Cloth:
         elif tag == "title":
             self.title = element.text
         else:
-            assert tag in ("defs", "circle"), tag
+            assert tag in ("defs", "circle", "desc"), tag
 
     def marks_in(self, band, kind):
         return [mark for mark in self.marks if mark.clip == band and mark.kind == kind]
