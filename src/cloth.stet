@@ -7,11 +7,6 @@ import ./layout { Band }
 import ./mug { Mug }
 import ./selvage { Label }
 
-const units_per_pixel = 10
-
-// The repeat is printed again, below itself, until the cloth is at least this wide.
-const least_width = 8000
-
 pub fn unroll(mugs: [Mug], rolled: [Band], label: Label, format: Format) -> Text {
   require not mugs.is_empty()
 
@@ -23,13 +18,14 @@ pub fn unroll(mugs: [Mug], rolled: [Band], label: Label, format: Format) -> Text
     (selvage.top(label, length), selvage.bottom(label, length))
   }
 
-  repeat_width = repeat.sum(each => Int(mugs[each.place].glaze.height))
-  end = top.width + if format.is_tile { repeat_width } else { least_width.round_up(repeat_width) }
+  heights = repeat.map(each => mugs[each.place].glaze.height)
+  pattern_width = format.pattern_width(heights.sum(height => Int(height)))
+  end = top.width + pattern_width
   width = end + bottom.width
 
   // The plain shelf needs no posing, and somebody may have kept its cloth, so its bytes are fixed.
   is_plain = rolled.is_empty() and format == Format { turns: format.turns }
-  var drawings = List<Html>(), passes = List<Html>(), y = top.width
+  var drawings = List<Html>(), passes = List<Html>()
   for place, mug in mugs {
     if is_plain {
       drawings.push(band.draw(mug, place, format.turns))
@@ -38,25 +34,20 @@ pub fn unroll(mugs: [Mug], rolled: [Band], label: Label, format: Format) -> Text
     }
   }
 
-  while y < end {
-    for Band { place, pose } in repeat {
-      mug = mugs[place]
-
-      // A tile's last band has nothing to go under.
-      depth = min(mug.glaze.height + underlap, width - y)
-      if is_plain {
-        clay: Html =
-          "<rect y=\"{y}\" width=\"{length}\" height=\"{depth}\" fill=\"{mug.clay.hex}\"/>"
-        passes.push("{clay}<use href=\"#mug{place}\" y=\"{y}\"/>\n")
-      } else {
-        passes.push(band.lay(mug, place, pose, format.turns, y, depth))
-      }
-
-      y += mug.glaze.height
+  for pass in layout.passes(heights, pattern_width) {
+    Band { place, pose } = repeat[pass.band]
+    y = top.width + pass.top
+    depth = min(pass.depth + underlap, width - y)  // A tile's last band has nothing to go under.
+    if is_plain {
+      clay: Html =
+        "<rect y=\"{y}\" width=\"{length}\" height=\"{depth}\" fill=\"{mugs[place].clay.hex}\"/>"
+      passes.push("{clay}<use href=\"#mug{place}\" y=\"{y}\"/>\n")
+    } else {
+      passes.push(band.lay(mugs[place], place, pose, format.turns, y, depth))
     }
   }
 
-  (across, down) = (length / units_per_pixel, width / units_per_pixel)
+  (across, down) = (format.svg_length(length), format.svg_length(width))
 
   // A viewer rounds a tile's sides to whole pixels, and would leave a margin if it kept its shape.
   svg: Html = if format.is_tile {

@@ -13,6 +13,40 @@ pub fn repeat_of(rolled: [Band], mug_count: Size) -> List<Band> {
   if rolled.is_empty() { List.filled_by(mug_count, place => Band { place }) } else { copy rolled }
 }
 
+// One printing of one of the repeat's bands. `top` is measured from the top of the pattern.
+pub data Pass { band: Size, top: Size, depth: Size }
+
+// Prints the bands, which have these heights, until the pattern is just this wide.
+pub fn passes(heights: [Height], width: Size) -> List<Pass> {
+  require not heights.is_empty()
+
+  claim fills(result, heights, width, width)
+
+  var found = List<Pass>(), top = 0
+  while top < width {
+    invariant 0 <= top <= width and fills(found, heights, top, width)
+
+    band = found.size % heights.size
+    depth = min(heights[band], width - top)
+    found.push(Pass { band, top, depth })
+    top += depth
+  }
+
+  found
+}
+
+// The bands come round in order as far as `end`, with no gap or overlap, and only the edge cuts
+// one.
+spec fn fills(found: [Pass], heights: [Height], end: Int, edge: Int) -> Bool {
+  end == (if found.last() is some(last) { last.top + last.depth } else { 0 })
+    and every at, pass in found {
+      pass.band == at % heights.size
+        and pass.top == (if at == 0 { 0 } else { found[at - 1].top + found[at - 1].depth })
+        and 0 < pass.depth <= heights[pass.band]
+        and (pass.depth == heights[pass.band] or pass.top + pass.depth == edge)
+    }
+}
+
 // Takes each coordinate in a mug's drawing to `sign * coordinate + offset` in its band.
 pub data Move { sign: Int, offset: Int }
 

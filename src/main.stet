@@ -2,7 +2,7 @@
 import cli
 import io
 import ./band { Turns }
-import ./format { Format, default_turns }
+import ./format { Format, Girth, Width, default_turns }
 import ./potter
 import ./script { Seed }
 import ./studio
@@ -14,14 +14,25 @@ data Options {
   seed: Seed?,             // use this seed in place of the script's
   turns: Turns?,           // how many times each mug rolls along the cloth, or else 4
   tile: Bool,              // print the repeat just once, one turn long, with no selvage
-} where not tile or turns is none, "--tile is one turn long, so it can't have --turns"
+  girth: Girth?,           // one turn's real length, in millimeters
+  width: Width?,           // the pattern's width between the selvages, in millimeters
+}
+  where not tile or turns is none, "--tile is one turn long, so it can't have --turns",
+    not tile or width is none, "--tile is one repeat wide, so it can't have --width",
+    width is none or girth is not none, "--width needs --girth"
 
 Options is cli.Cli {
-  script as "SCRIPT", out as "-o --out FILE", seed as "--seed N", turns as "--turns N"
+  script as "SCRIPT",
+  out as "-o --out FILE",
+  seed as "--seed N",
+  turns as "--turns N",
+  girth as "--girth MM",
+  width as "--width MM"
 }
 
 fn Options.format(self) -> Format {
-  Format { turns: if @tile { 1 } else { @turns else default_turns }, is_tile: @tile }
+  turns = if @tile { 1 } else { @turns else default_turns }
+  Format { turns, is_tile: @tile, girth: @girth, width: @width }
 }
 
 // `replaced` is what the cloth is going to be saved over, if anything.

@@ -47,12 +47,45 @@ test "a wrong command line exits with 2, and a failed save with 3" with scenario
   })
 }
 
-test "options that are wrong together exit with 2, and are named" with scenarios {
-  (arguments, named) = each(("--tile --turns 4", "--turns"), ("--turns 1 --tile", "--tile"))
+test "options that are out of range or wrong together exit with 2, and are named" with scenarios {
+  (arguments, named) = each(
+    ("--tile --turns 4", "--turns"),
+    ("--turns 1 --tile", "--tile"),
+    ("--tile --girth 320 --width 500", "--width"),
+    ("--width 500", "--girth"),
+    ("--girth 49", "--girth"),
+    ("--girth 2001", "--girth"),
+    ("--girth 320.5", "--girth"),
+    ("--girth 320 --width 99", "--width"),
+    ("--girth 320 --width 3001", "--width"),
+  )
   with_tool(() => {
     ran = run_command("good {arguments} -o old.svg")
     expect ran.exit_code == 2 and ran.stdout.is_empty() and ran.stderr.contains(named)
     expect read_file("old.svg") == "old"
+  })
+}
+
+const half_drop = """
+  shelve a marigold mug called Ama
+  paint Ama with a crimson fan, tilt 20
+  roll Ama
+  roll Ama, turn 50, mirrored
+  tap Ama; rub indigo
+
+  """
+
+test "a tile and a bolt are saved at their real size" with scenarios {
+  with_tool(() => {
+    expect run_command("- --tile --girth 320 -o tile.svg", input: half_drop) == CommandResult {}
+    expect read_file("tile.svg") is some(tile) and tile.contains(`width="320mm" height="416mm"`)
+
+    // Its 14,500 units are five bands and 120 mm of a sixth, between selvages of 500 and 410.
+    expect run_command("- --girth 320 --width 1160 --turns 3 -o bolt.svg", input: half_drop)
+      == CommandResult {}
+    bolt = read_file("bolt.svg") else panic("nothing was saved")
+    expect bolt.contains(`width="960mm" height="1232.8mm" viewBox="0 0 12000 15410"`)
+    expect bolt.count(`<use href="#mug0" `) == 6 and bolt.contains("translate(0 15000)")
   })
 }
 

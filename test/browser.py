@@ -72,5 +72,6 @@ def tiles(size):
 
 
 check_all_indigo(SCRIPT + ROLLS, "--tile", tiles("width=173"))
+check_all_indigo(SCRIPT + ROLLS, "--tile --girth 53", tiles(""))
 check_all_indigo(SCRIPT, "--tile", tiles("width=211"))
 check_all_indigo(SCRIPT + ROLLS, "", '<img src="shown.svg" width=931 style="margin:-40px -9px">')

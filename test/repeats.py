@@ -1,6 +1,7 @@
 #!/usr/bin/env python3
 """Compares each rolled band with the same mug's band on the plain cloth, mark for mark."""
 import collections
+import fractions
 import itertools
 import random
 
@@ -101,3 +102,19 @@ for seed in range(8):
     tile = Cloth(script, None, options="--tile")
     assert tile.box == (0, 0, GIRTH, height) and not tile.texts
     check_pattern(tile, rolls, 0, height, rng)
+
+    # The lower selvage cuts a bolt at its width, even in the first band, or one that's upturned.
+    girth, width = [(2000, 100), (50, 100), (1999, 3000), (333, rng.randint(100, 900))][seed % 4]
+    bolt = Cloth(script, 1, options=f"--girth {girth} --width {width}")
+    length, across = (fractions.Fraction(side.removesuffix("mm")) for side in bolt.size)
+    assert length == girth and across == bolt.box.bottom * length / GIRTH
+    top, end = (mark.box for mark in bolt.marks if mark.clip == bolt.box)
+    assert abs((end.top - top.bottom) * length / GIRTH - width) <= 0.5
+    check_pattern(bolt, rolls, top.bottom, end.top, rng)
+
+# With no roll, the repeat is the whole shelf, whose third mug is left out here.
+for options in ("--tile", "--girth 400 --width 500"):
+    cloth = Cloth((SHELF + LATER).replace("; shelve eggcup Spare", ""), None, options=options)
+    top = cloth.bands[0].top
+    end = top + (2200 if options == "--tile" else 5000)
+    check_pattern(cloth, [Roll(place, 0, False, False) for place in (0, 1)], top, end, rng)

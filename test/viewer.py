@@ -96,6 +96,7 @@ class Cloth:
         root = tree.fromstring(self.svg)
         self.ids = {element.get("id"): element for element in root.iter()}
         self.box = Box(*map(int, root.get("viewBox").split()))
+        self.size = root.get("width"), root.get("height")
         for child in root:
             self.paint(child, 0, 0, {}, self.box)
         self.grounds = [mark for mark in reversed(self.marks) if mark.kind != "crack"]
