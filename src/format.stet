@@ -55,9 +55,15 @@ fn Format.scaled(self, units: Size) -> Length {
   Length.units(units * (@girth else pixels_per_turn) * (100_000 / crackle.girth))
 }
 
-// A length as the SVG gives its own size.
+pub fn Format.number(self, units: Size) -> Text { @scaled(units).text().without_trailing_zeros() }
+
+pub fn Format.unit(self) -> Str {
+  if @girth is none { "px" } else { "mm" }
+}
+
+// A length as the SVG gives its own size, where pixels go without saying.
 pub fn Format.svg_length(self, units: Size) -> Text {
-  @scaled(units).text().without_trailing_zeros() + if @girth is none { "" } else { "mm" }
+  @number(units) + if @girth is none { "" } else { @unit() }
 }
 
 test "a length is exact, with no trailing zeros" {

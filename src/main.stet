@@ -16,10 +16,12 @@ data Options {
   tile: Bool,              // print the repeat just once, one turn long, with no selvage
   girth: Girth?,           // one turn's real length, in millimeters
   width: Width?,           // the pattern's width between the selvages, in millimeters
+  measure: Bool,           // print the repeat's bands and size in place of the SVG
 }
   where not tile or turns is none, "--tile is one turn long, so it can't have --turns",
     not tile or width is none, "--tile is one repeat wide, so it can't have --width",
-    width is none or girth is not none, "--width needs --girth"
+    width is none or girth is not none, "--width needs --girth",
+    not measure or out is none, "--measure only prints, so it can't have --out"
 
 Options is cli.Cli {
   script as "SCRIPT",
@@ -33,6 +35,20 @@ Options is cli.Cli {
 fn Options.format(self) -> Format {
   turns = if @tile { 1 } else { @turns else default_turns }
   Format { turns, is_tile: @tile, girth: @girth, width: @width }
+}
+
+// All that the command is going to print or save.
+fn make_output(source: [u8], options: Options) -> Text {
+  // Whichever is asked for, a fault in the script is never hidden.
+  claim if succeeds {
+    if options.measure { studio.measure_repeat returned _ } else { studio.print_cloth returned _ }
+  }
+
+  if options.measure {
+    studio.measure_repeat(source, options.seed, options.format())
+  } else {
+    studio.print_cloth(source, options.seed, options.format())
+  }
 }
 
 // `replaced` is what the cloth is going to be saved over, if anything.
@@ -49,12 +65,12 @@ fn read_script(script: Path?, replaced: io.Stat?) -> List<u8> {
 
 fn main() -> u8 {
   // Nothing is saved until the whole cloth is made, so a faulty script can't spoil an older one.
-  claim before io.save_or_print(_) { studio.print_cloth returned _ }
+  claim before io.save_or_print(_) { make_output returned _ }
   claim never uses files except [files.read, io.save_or_print]
 
   // A faulty script is explained, and neither it nor a lost cloth is taken for success.
-  claim if studio.print_cloth failed _ { result == 1 }
-  claim not studio.print_cloth failed _ or (potter.explain called and io.print_error called)
+  claim if make_output failed _ { result == 1 }
+  claim not make_output failed _ or (potter.explain called and io.print_error called)
   claim if io.save_or_print failed _ { result == 3 }
 
   options = cli.read<Options>("mugcloth") catch e { return cli.report(e) }
@@ -69,12 +85,12 @@ fn main() -> u8 {
     }
   }
 
-  svg = studio.print_cloth(source, options.seed, options.format()) catch complaint {
+  output = make_output(source, options) catch complaint {
     io.print_error(potter.explain(complaint, options.script.text(), source))
     return 1
   }
 
-  io.save_or_print(options.out?.path(), add => add(svg)) catch e {
+  io.save_or_print(options.out?.path(), add => add(output)) catch e {
     return io.report(3, "mugcloth: the cloth was lost: {e}")
   }
 

@@ -53,6 +53,7 @@ test "options that are out of range or wrong together exit with 2, and are named
     ("--turns 1 --tile", "--tile"),
     ("--tile --girth 320 --width 500", "--width"),
     ("--width 500", "--girth"),
+    ("--measure", "--out"),
     ("--girth 49", "--girth"),
     ("--girth 2001", "--girth"),
     ("--girth 320.5", "--girth"),
@@ -86,6 +87,63 @@ test "a tile and a bolt are saved at their real size" with scenarios {
     bolt = read_file("bolt.svg") else panic("nothing was saved")
     expect bolt.contains(`width="960mm" height="1232.8mm" viewBox="0 0 12000 15410"`)
     expect bolt.count(`<use href="#mug0" `) == 6 and bolt.contains("translate(0 15000)")
+  })
+}
+
+test "--measure prints the repeat, whatever the cloth's cut" with scenarios {
+  stdout = "Ama 208 mm\nAma 208 mm, turn 50, mirrored\nRepeat: 320 x 416 mm\n"
+  cut = each("", " --tile", " --turns 9", " --width 100")
+  with_tool(() => {
+    expect run_command("- --measure --girth 320{cut}", input: half_drop) == CommandResult { stdout }
+  })
+}
+
+test "--measure gives the whole shelf if no roll happens, and pixels if there's no girth"
+    with scenarios {
+  input = """
+    shelve a tankard called Otto
+    shelve an eggcup called Pip
+    shelve a cup called Dot
+    when Dot cracks \{ roll it }
+    """
+  stdout = "Otto 400 px\nPip 70 px\nDot 150 px\nRepeat: 400 x 620 px\n"
+  with_tool(() => {
+    expect run_command("- --measure", input: input) == CommandResult { stdout }
+  })
+}
+
+test "--measure gives names as shelved, exact numbers and settings in order" with scenarios {
+  input = """
+    shelve a tankard called Otto
+    shelve an eggcup called Pip
+    shelve a cup called Dot
+    shelve a mug called Spare
+    when Pip cracks \{ roll it upturned, turn 100 }
+    roll dot MIRRORED
+    tap Otto
+    repeat 2 times \{ roll Pip and Otto, upturned, mirrored, turn 25 }
+    """
+  stdout = """
+    Dot 124.875 mm, mirrored
+    Pip 58.275 mm, upturned
+    Pip 58.275 mm, turn 25, mirrored, upturned
+    Otto 333 mm, turn 25, mirrored, upturned
+    Pip 58.275 mm, turn 25, mirrored, upturned
+    Otto 333 mm, turn 25, mirrored, upturned
+    Repeat: 333 x 965.7 mm
+
+    """
+  with_tool(() => {
+    expect run_command("- --measure --girth 333", input: input) == CommandResult { stdout }
+  })
+}
+
+test "--measure refuses the scripts and options that a cloth does" with scenarios {
+  with_tool(() => {
+    input = "shelve Otto\nshelve Pip\nrepeat 99999 \{ }\nroll Otto and Pip\n"
+    ran = run_command("- --measure", input: input)
+    expect ran.exit_code == 1 and ran.stdout.is_empty() and ran.stderr.starts_with("-:4:")
+    expect run_command("good --measure {each("--tile --turns 4", "--width 500")}").exit_code == 2
   })
 }
 

@@ -7,6 +7,7 @@ import ./format { Format }
 import ./glaze { Coat }
 import ./layout { Band }
 import ./limits { max_bands, max_coats, max_steps }
+import ./measure
 import ./mug
 import ./potter { Complaint, Spot }
 import ./script { Action, Block, Order, Script, Seed }
@@ -32,6 +33,13 @@ pub fn print_cloth(source: [u8], seed: Seed?, format: Format) -> Text uses nothi
   }
 
   cloth.unroll(studio.shelf.slots.map(slot => slot.mug), studio.rolled, label, format)
+}
+
+// Returns the repeat's bands and size. The script is still performed, since a trap may roll a band.
+pub fn measure_repeat(source: [u8], seed: Seed?, format: Format) -> Text uses nothing {
+  parsed = script.parse(source)
+  studio = perform(parsed, seed else parsed.seed else default_seed)
+  measure.report(studio.shelf.slots, studio.rolled, format)
 }
 
 // A block that's under way. `it` is the mug that a named mishap or a trap is happening to.
