@@ -175,8 +175,8 @@ test "the title, the seed and the story reach the cloth" {
 const showpieces: [(Str, [u8])] = embed "../showpieces/"
 
 test "every showpiece prints, with cracks on every mug and dye in every crack" {
-  expect showpieces.size == 5
-  parsed = script.parse(showpieces[each(0..5)].1)
+  expect showpieces.size == 6
+  parsed = script.parse(showpieces[each(0..6)].1)
   for slot in perform(parsed, parsed.seed else default_seed).shelf.slots {
     crackle = slot.mug.crackle
     expect crackle.pieces.size > 100 and crackle.dye(crackle.pieces.size - 1) is not none
@@ -188,6 +188,7 @@ test "every showpiece prints, with cracks on every mug and dye in every crack" {
 test "each showpiece prints the cloth that it always has, byte for byte" {
   (file, digest) = each(
     ("bare-bones.mugs", "f487be6834fbb9b9"),
+    ("fan-dance.mugs", "451eaf484ae34ee8"),
     ("first-crack.mugs", "eb336ed954f6cc45"),
     ("market-day.mugs", "deef92230bcbc849"),
     ("night-draft.mugs", "9b85d626fba63413"),

@@ -76,13 +76,16 @@ def check_seams(cracks, at_least):
     assert len(seams[0]) >= at_least and all(seam == seams[0] for seam in seams), seams
 
 
-def check_turns(cloth, band):
+def check_turns(cloth, band, is_rolled):
     """Each turn of the mug shows the same glaze and cracks, in the same colors and layers."""
     assert (band.left, band.right) == (0, TURNS * GIRTH) == (cloth.box.left, cloth.box.right)
     marks = [mark for mark in cloth.marks if mark.clip == band]
     kinds = [mark.kind for mark in marks]
     assert kinds == sorted(kinds, key=["rect", "glaze", "crack"].index), "a layer is out of order"
-    assert marks[0].box == band, "the clay doesn't fill the band"
+    clay = marks[0].box
+    if is_rolled:  # Its clay runs over every edge, and is cut to the band.
+        clay = (*map(max, clay[:2], band[:2]), *map(min, clay[2:], band[2:]))
+    assert clay == band, "the clay doesn't fill the band"
 
     turns = [
         [
@@ -95,12 +98,12 @@ def check_turns(cloth, band):
     assert all(turn == turns[0] for turn in turns), "the turns differ"
 
 
-def check_cloth(cloth, mugs, cracks_per_seam):
-    for band in cloth.bands[:mugs]:
+def check_cloth(cloth, mugs, cracks_per_seam, rolls=0):
+    for band in cloth.bands[:rolls or mugs]:
         cracks = cracks_of(cloth, band)
         check_no_crossing(cracks)
         check_seams(cracks, cracks_per_seam)
-        check_turns(cloth, band)
+        check_turns(cloth, band, is_rolled=rolls > 0)
 
 
 for seed in (1, 2):
@@ -115,7 +118,8 @@ assert SHOWPIECES
 for path in SHOWPIECES:
     print(path.name)
     script = path.read_text()
-    check_cloth(Cloth(script, TURNS), script.count("\nshelve "), cracks_per_seam=0)
+    mugs, rolls = script.count("\nshelve "), script.count("\nroll ")
+    check_cloth(Cloth(script, TURNS), mugs, cracks_per_seam=0, rolls=rolls)
 
 for seed in range(16):
     script = random_script(random.Random(seed))
