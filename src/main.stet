@@ -40,6 +40,7 @@ fn Options.format(self) -> Format {
 // All that the command is going to print or save.
 fn make_output(source: [u8], options: Options) -> Text {
   // Whichever is asked for, a fault in the script is never hidden.
+  claim if studio.print_cloth failed _ or studio.measure_repeat failed _ { fails }
   claim if succeeds {
     if options.measure { studio.measure_repeat returned _ } else { studio.print_cloth returned _ }
   }
