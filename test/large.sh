@@ -14,3 +14,12 @@ SCRIPT
 grep -q 'width="400000"' large.svg
 grep -qF '[5000] In went indigo, all round.' large.svg
 tail -n 1 large.svg | grep -qx '</svg>'
+
+# The most bands, at the largest real size, and then the most times that a repeat can be printed.
+echo 'repeat 10 times { roll all, turn 33, mirrored, upturned }' >> large.mugs
+"$PROGRAM" large.mugs --turns 1000 --girth 2000 -o large.svg
+grep -q 'width="2000000mm"' large.svg
+test "$(grep -c '^<svg y=' large.svg)" = 200
+
+echo 'shelve eggcup Pip; tap' | "$PROGRAM" - --turns 1000 --girth 50 --width 3000 -o large.svg
+test "$(grep -c '^<svg y=' large.svg)" = 343
