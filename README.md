@@ -11,7 +11,8 @@ writes that as SVG, with the chain of disasters on the selvage.
 Open the SVG in a browser. `--seed` overrides the script's seed, `--turns` sets how many times each
 mug rolls (1 to 1,000, and 4 if it's left out), and a script named `-` is read from standard input.
 It exits with 1 for a faulty script, 2 for a wrong option or an unreadable file, and 3 if the cloth
-couldn't be written. A closed pipe ends it quietly, with 141.
+couldn't be written. A closed pipe ends it quietly, with 141. For a tile or a real size, see
+[For the printer](#for-the-printer).
 
 ## A first script
 
@@ -47,7 +48,7 @@ The colors are `indigo`, `marigold`, `crimson` and `cream`.
 | Sentence | What it does |
 |-|-|
 | `title "Market Day"`, `seed 7` | Name the cloth, and choose its luck. The seed is 1 if it's left out. |
-| `shelve a crimson tankard called Otto` | Puts a hot `eggcup`, `cup`, `mug` or `tankard` at the far end of the shelf. Each prints one band, and a taller one prints a wider band. Plain `shelve Otto` is a cream mug. |
+| `shelve a crimson tankard called Otto` | Puts a hot `eggcup`, `cup`, `mug` or `tankard` at the far end of the shelf. A taller one prints a wider band. Plain `shelve Otto` is a cream mug. |
 | `paint Otto with 3 thick marigold spots` | Paints 1 to 50 `spots`, `fans`, `spirals`, `leaves` or `waves` evenly round the mug, over any earlier coat. Glaze is `thick` and `clear` unless you say `thin` or a color, which prints as a flat patch. |
 | `open the window` | A draft blows long streaks through thin glaze. Its ping can reach four more mugs. |
 | `drop a cold spoon in Otto` | Cracks a spider's web, which `up` and `turn` can aim. Its ping can reach three more. |
@@ -58,6 +59,7 @@ The colors are `indigo`, `marigold`, `crimson` and `cream`.
 | `mishap fright { tap it; sneeze }` | Names a mishap. Later, `fright at Otto` makes it happen to him. |
 | `repeat 3 times { tap Otto }` | Does it again. |
 | `when Otto cracks { sneeze }` | Sets a trap, which springs once, the next time that he cracks. |
+| `roll Otto, turn 50, mirrored` | Adds a band of him to [the repeat](#the-repeat). |
 
 A coat also takes these settings, as in `paint Otto with fans, size 40, up 25, turn 50, tilt 180`:
 
@@ -84,6 +86,46 @@ deeper shade. What counts is the color beneath it on the finished cloth, even fr
 painted after the rub. Within four pixels of a glaze's edge it may have either shade, so that an
 outline can keep to one.
 
+## The repeat
+
+The cloth prints one set of bands over and over, from top to bottom. That repeat is the whole shelf,
+unless a `roll` happens. Then it's one band for each mug that's rolled, in order, so this is a half
+drop with every other row mirrored:
+
+    roll Ama
+    roll Ama, turn 50, mirrored
+
+`mirrored` swaps a band's left and right, and `upturned` swaps its rim and foot. `turn`, from 0 to
+100, then slides it right by that many hundredths of a whole turn.
+
+A `roll` has to name its mugs, and may be inside any braces. A band shows the finished mug, even with
+cracks, coats and dye from after its `roll`. A mug that's never rolled isn't printed, but still takes
+part in the accidents and the story. Rolls aren't in the story. showpieces/fan-dance.mugs makes a
+whole cloth from one fan and one border.
+
+## For the printer
+
+    out/mugcloth showpieces/fan-dance.mugs --tile --girth 320 -o out/tile.svg
+    out/mugcloth showpieces/fan-dance.mugs --girth 320 --width 1160 --turns 3 -o out/bolt.svg
+
+| Option | What it does |
+|-|-|
+| `--tile` | Gives the repeat just once, one turn long, with no selvage. The seed and the story are in the SVG's description. |
+| `--girth MM` | One turn's real length, from 50 to 2,000. The SVG's size is then in millimeters, and everything scales, selvage included. Without it, a turn is 400 pixels. |
+| `--width MM` | The pattern's width between the selvages, from 100 to 3,000. The lower selvage cuts it off, even in mid-band. Without it, whole repeats are printed until the pattern is at least two turns wide. |
+| `--measure` | Prints the repeat's bands and exact size in place of the SVG. `--tile`, `--turns` and `--width` make no difference to it. |
+
+With `--measure --girth 320`, the half drop above gives:
+
+    Ama 208 mm
+    Ama 208 mm, turn 50, mirrored
+    Repeat: 320 x 416 mm
+
+`--width` needs `--girth`. `--tile` can't go with `--turns` or `--width`, nor `--measure` with `--out`.
+
+A drawing program may show that a band's opacity is 99.9%. That changes no color, and keeps a browser
+from drawing a hairline where two bands meet.
+
 ## Limits
 
 The potter refuses a script that passes one of these, as she does any faulty script.
@@ -93,15 +135,25 @@ The potter refuses a script that passes one of these, as she does any faulty scr
 | 100 mugs | The `shelve` that's one too many |
 | 40 characters in the name of a mug or a mishap | Where it's given that name |
 | 50 coats on one mug | The `paint` that would add another |
+| 200 bands in the repeat | The `roll` that would add another |
 | 100,000 steps | The sentence outside all braces that was under way. A sprung trap belongs to the sentence that sprang it. |
 
-A step is one sentence happening to one mug: `paint`, `rub`, `muffle`, `when` or a mishap, named or
-not. Each round of a `repeat` is a step too, and `repeat 0` is one step. Sentences inside braces
-count each time that they run. Nothing else counts, so pings, a handle's later hits and blocks that
-never run are free.
+A step is one sentence happening to one mug: `paint`, `rub`, `muffle`, `when`, `roll` or a mishap,
+named or not. Each round of a `repeat` is a step too, and `repeat 0` is one step. Sentences inside
+braces count each time that they run. Nothing else counts, so pings, a handle's later hits and blocks
+that never run are free.
 
-Faults that she finds by reading, which include the first two limits, come before the last two. Of
-those two she reports whichever is passed first, and steps on a tie.
+Faults that she finds by reading, which include the first two limits, come before the last three. Of
+those three she reports whichever is passed first, and steps on a tie.
+
+**How large they get.** Nothing else limits a script or a cloth.
+- A script can be any size, and is read whole before any step is counted. That takes up to about 130
+  times its size in memory, so one of 20 MB can need 2.5 GB before the potter speaks.
+- A showpiece makes less than 1 MB of SVG. But 100 tankards, each with 50 coats of 50 colored fans,
+  make about 1.3 GB at 1,000 turns, or 1.1 GB as a tile, and need about 2.6 GB of memory. Tapping
+  each of them once takes about a minute, even for `--measure`. Rolling a mug again adds almost
+  nothing.
+- At a girth of 2,000, a cloth can be 2 km long, and a repeat 400 m wide.
 
 ## What's proved, and what's only tested
 
@@ -133,9 +185,24 @@ flicker, and that each deep shade has a contrast of at least 1.3 with all four c
 given how far the layer reaches. Only tested: that reach, that the SVG has the same glaze and cracks
 on every turn, that glaze meets itself round the mug, and that a hairline is no darker on the seam.
 
+**The repeat and its size.** Proved:
+- Rolling a mug adds its band below the others, takes one step, changes no mug and adds nothing to
+  the story. It's refused just when there are 200 bands or 100,000 steps already.
+- However a band is mirrored and slid, its mug's drawing reaches both ends of the cloth, and its seam
+  is at the same place in each turn, whatever the cloth's length.
+- The bands are laid out in order, over and over, with no gap or overlap, to just the pattern's
+  width, and only that edge cuts one short.
+- That width is one repeat for a tile, is within a quarter of a millimeter of a `--width`, and
+  otherwise is the fewest whole repeats that make two turns. Scaling a length rounds nothing off.
+
+Only tested: which mugs and settings a `roll` means, upturning, what `--measure` prints, and that all
+of this reaches the SVG. Tests compare each band of a cloth, a tile and a cut bolt with its mug's
+plain band, mark for mark, and see that none shows on another band or a selvage. Hairlines between
+tiles and between bands are looked for in Chromium alone.
+
 **The same script gives the same cloth.** The compiler checks that turning a script into SVG uses no
-clock, file or outside chance, so the script, the seed and the turns are all that decide the cloth.
-A test holds each showpiece to the same bytes.
+clock, file or outside chance, so the script, the seed and the options are all that decide the
+cloth. A test holds each showpiece to the same bytes.
 
 **Pings, handles, traps and the story.** Proved:
 - A chain of disasters runs away from the window, and counts a mug as cracked just if it gained a
