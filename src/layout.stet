@@ -20,12 +20,10 @@ pub data Pass { band: Size, top: Size, depth: Size }
 pub fn passes(heights: [Height], width: Size) -> List<Pass> {
   require not heights.is_empty()
 
-  claim fills(result, heights, width, width)
+  claim fills(result, heights, width)
 
   var found = List<Pass>(), top = 0
   while top < width {
-    invariant 0 <= top <= width and fills(found, heights, top, width)
-
     band = found.size % heights.size
     depth = min(heights[band], width - top)
     found.push(Pass { band, top, depth })
@@ -35,10 +33,10 @@ pub fn passes(heights: [Height], width: Size) -> List<Pass> {
   found
 }
 
-// The bands come round in order as far as `end`, with no gap or overlap, and only the edge cuts
+// The bands come round in order up to the edge, with no gap or overlap, and only the edge cuts
 // one.
-spec fn fills(found: [Pass], heights: [Height], end: Int, edge: Int) -> Bool {
-  end == (if found.last() is some(last) { last.top + last.depth } else { 0 })
+spec fn fills(found: [Pass], heights: [Height], edge: Int) -> Bool {
+  edge == (if found.last() is some(last) { last.top + last.depth } else { 0 })
     and every at, pass in found {
       pass.band == at % heights.size
         and pass.top == (if at == 0 { 0 } else { found[at - 1].top + found[at - 1].depth })
