@@ -1,7 +1,10 @@
 // Which color is printed for each one that a script names.
 import ./palette { Color }
 
-pub type Colorway { pairs: Map<Color, Color> = Map() }
+pub type Colorway { pairs: Map<Color, Color> }
+
+// The script's own colors.
+pub const as_written = Colorway { pairs: Map() }
 
 pub fn Colorway.printed_for(self, color: Color) -> Color { @pairs.get(color) else color }
 

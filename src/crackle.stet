@@ -1,5 +1,6 @@
 // The cracks on one mug, as short straight pieces on a cylinder. All coordinates are whole numbers,
 // so whether two pieces meet has an exact answer. Ten units make one pixel of cloth.
+import ./colorway { Colorway }
 import ./palette { Color }
 
 pub const girth = 4000  // Every mug is this far round.
@@ -143,6 +144,10 @@ pub fn Crackle.rub(edit self, color: Color) {
   claim @is_rubbed_from(old self, color)
 
   @dyes.grow_to(@pieces.size, color)
+}
+
+pub fn Crackle.recolor(edit self, colorway: Colorway) {
+  @dyes = @dyes.map(dye => colorway.printed_for(dye))
 }
 
 // The rule without the arithmetic of `runs_into`. Take any fraction of the way along young, past

@@ -2,6 +2,7 @@
 import cli
 import io
 import ./band { Turns }
+import ./colorway { Colorway, as_written }
 import ./format { Format, Girth, Width, default_turns }
 import ./potter
 import ./script { Seed }
@@ -17,6 +18,10 @@ data Options {
   girth: Girth?,           // one turn's real length, in millimeters
   width: Width?,           // the pattern's width between the selvages, in millimeters
   measure: Bool,           // print the repeat's bands and size in place of the SVG
+
+  // print each pair's left color as its right, so marigold=crimson,crimson=marigold swaps those
+  // two. The colors are indigo, marigold, crimson and cream
+  colorway: Colorway?,
 }
   where not tile or turns is none, "--tile is one turn long, so it can't have --turns",
     not tile or width is none, "--tile is one repeat wide, so it can't have --width",
@@ -29,7 +34,8 @@ Options is cli.Cli {
   seed as "--seed N",
   turns as "--turns N",
   girth as "--girth MM",
-  width as "--width MM"
+  width as "--width MM",
+  colorway as "--colorway PAIRS"
 }
 
 fn Options.format(self) -> Format {
@@ -48,7 +54,7 @@ fn make_output(source: [u8], options: Options) -> Text {
   if options.measure {
     studio.measure_repeat(source, options.seed, options.format())
   } else {
-    studio.print_cloth(source, options.seed, options.format())
+    studio.print_cloth(source, options.seed, options.format(), options.colorway else as_written)
   }
 }
 

@@ -1,4 +1,6 @@
 // These tests run the real main on a simulated machine.
+import codec
+import sha256
 import server/scenarios { CommandResult, check_all_or_nothing, read_file, run_command }
 
 const good = "shelve an eggcup called Otto\ntap Otto\nrub indigo\n"
@@ -144,6 +146,146 @@ test "--measure refuses the scripts and options that a cloth does" with scenario
     ran = run_command("- --measure", input: input)
     expect ran.exit_code == 1 and ran.stdout.is_empty() and ran.stderr.starts_with("-:4:")
     expect run_command("good --measure {each("--tile --turns 4", "--width 500")}").exit_code == 2
+  })
+}
+
+const three_clays = """
+  shelve a marigold cup called Ama
+  shelve a crimson eggcup called Pip
+  shelve an indigo eggcup called Hem
+  """
+
+test "a colorway's pairs apply all at once" with scenarios {
+  stdout = """
+    <svg xmlns="http://www.w3.org/2000/svg" width="400" height="290" viewBox="0 0 4000 2900" preserveAspectRatio="none" stroke-linecap="round" stroke-linejoin="round">
+    <title>Cloth from Cracking Mugs</title>
+    <desc>Seed 1. Nothing went wrong. The potter is suspicious.</desc>
+    <defs>
+    <g id="mug0">
+    <defs></defs>
+    <rect x="-40" y="-40" width="8080" height="1580" fill="#b8172f"/>
+
+    </g>
+    <g id="mug1">
+    <defs></defs>
+    <rect x="-40" y="-40" width="8080" height="780" fill="#f5a915"/>
+
+    </g>
+    <g id="mug2">
+    <defs></defs>
+    <rect x="-40" y="-40" width="8080" height="780" fill="#1b2563"/>
+
+    </g>
+    </defs>
+    <svg y="0" width="4000" height="1540"><use href="#mug0" transform="matrix(1 0 0 1 -4000 0)" opacity="0.999"/></svg>
+    <svg y="1500" width="4000" height="740"><use href="#mug1" transform="matrix(1 0 0 1 -4000 0)" opacity="0.999"/></svg>
+    <svg y="2200" width="4000" height="700"><use href="#mug2" transform="matrix(1 0 0 1 -4000 0)" opacity="0.999"/></svg>
+    </svg>
+
+    """
+  pairs = each("marigold=crimson,crimson=marigold", "crimson=marigold,marigold=crimson")
+  with_tool(() => {
+    expect run_command("- --tile --colorway {pairs}", input: three_clays)
+      == CommandResult { stdout }
+  })
+}
+
+test "a clear or plain mug counts as cream, and the selvages keep their colors and words"
+    with scenarios {
+  input = """
+    title "Plain"
+    shelve a clear cup called Dot
+    shelve an eggcup called Pip
+    shelve an indigo eggcup called Hem
+    rub cream
+    """
+  stdout = """
+    <svg xmlns="http://www.w3.org/2000/svg" width="100mm" height="129.5mm" viewBox="0 0 4000 5180" stroke-linecap="round" stroke-linejoin="round">
+    <title>Plain</title>
+    <defs>
+    <g id="mug0">
+    <defs></defs>
+    <rect x="-40" y="-40" width="8080" height="1580" fill="#f5a915"/>
+
+    </g>
+    <g id="mug1">
+    <defs></defs>
+    <rect x="-40" y="-40" width="8080" height="780" fill="#f5a915"/>
+
+    </g>
+    <g id="mug2">
+    <defs></defs>
+    <rect x="-40" y="-40" width="8080" height="780" fill="#1b2563"/>
+
+    </g>
+    </defs>
+    <svg y="770" width="4000" height="1540"><use href="#mug0" transform="matrix(1 0 0 1 -4000 0)" opacity="0.999"/></svg>
+    <svg y="2270" width="4000" height="740"><use href="#mug1" transform="matrix(1 0 0 1 -4000 0)" opacity="0.999"/></svg>
+    <svg y="2970" width="4000" height="740"><use href="#mug2" transform="matrix(1 0 0 1 -4000 0)" opacity="0.999"/></svg>
+    <svg y="3670" width="4000" height="1140"><use href="#mug0" transform="matrix(1 0 0 1 -4000 0)" opacity="0.999"/></svg>
+    <g><rect width="4000" height="770" fill="#f8eed6"/><circle cx="320" cy="250" r="80" fill="#1b2563"/><circle cx="530" cy="250" r="80" fill="#f5a915"/><circle cx="740" cy="250" r="80" fill="#b8172f"/>
+    <g font-family="DejaVu Sans Mono, Menlo, Consolas, monospace" font-size="190" font-weight="bold" fill="#1b2563">
+    <text x="930" y="316">PLAIN · GUARANTEED REAL</text>
+    <text x="930" y="582">ACCIDENTS · SEED 1</text>
+    </g></g>
+    <g transform="translate(0 4770)"><rect width="4000" height="410" fill="#f8eed6"/>
+    <g font-family="DejaVu Sans Mono, Menlo, Consolas, monospace" font-size="125" font-weight="bold" fill="#1b2563">
+    <text x="240" y="225">[1] In went cream, all round.</text>
+    </g></g>
+    </svg>
+
+    """
+  with_tool(() => {
+    arguments = "- --girth 100 --width 100 --turns 1 --colorway CREAM=Marigold,indigo=indigo"
+    expect run_command(arguments, input: input) == CommandResult { stdout }
+  })
+}
+
+test "glaze and both shades of dye follow a colorway, and a bare crack stays gray" with scenarios {
+  input = """
+    shelve a marigold eggcup called Pip
+    paint Pip with a crimson spot
+    roll Pip, turn 25, mirrored
+    tap Pip; rub crimson
+    tap Pip; rub indigo
+    tap Pip
+    """
+  with_tool(() => {
+    pairs = "crimson=indigo,indigo=marigold,marigold=crimson"
+    ran = run_command("- --tile --colorway {pairs}", input: input)
+    expect ran.exit_code == 0 and ran.stdout.contains("[2] In went crimson, all round.")
+    expect ran.stdout.contains(`<path fill="#1b2563"`)
+    for ink in ["#1b2563", "#060a26", "#f5a915", "#85807a"] {
+      expect ran.stdout.contains("<g fill=\"none\" stroke=\"{ink}\">")
+    }
+
+    expect codec.hex(sha256.sha256(ran.stdout)[..8]) == "689e016f3572bda1"
+  })
+}
+
+test "a colorway makes no difference to --measure" with scenarios {
+  stdout = "Ama 120 mm\nPip 56 mm\nHem 56 mm\nRepeat: 320 x 232 mm\n"
+  with_tool(() => {
+    expect run_command("- --measure --girth 320 --colorway indigo=cream", input: three_clays)
+      == CommandResult { stdout }
+  })
+}
+
+test "a wrong colorway exits with 2 and is named, even with --measure" with scenarios {
+  value = each("", "crimson", "crimson=cream,", "crimson=clear", "crimson=cream,Crimson=cream")
+  others = each("", "--measure", "-o tea.svg", "-o old.svg")
+  with_tool(() => {
+    ran = run_command("good --colorway={value} {others}".trim())
+    expect ran.exit_code == 2 and ran.stdout.is_empty() and ran.stderr.contains("--colorway")
+    expect read_file("tea.svg") is none and read_file("old.svg") == "old"
+  })
+}
+
+test "only the last --colorway counts, and one that does nothing leaves the very same cloth"
+    with scenarios {
+  with_tool(() => {
+    expect run_command("good --colorway cream=crimson --colorway indigo=indigo")
+      == run_command("good")
   })
 }
 

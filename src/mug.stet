@@ -1,8 +1,9 @@
 // One hot mug, and the way that its glaze cracks as it cools.
 import math { pi, tau }
 import random
+import ./colorway { Colorway }
 import ./crackle { Crackle, Width, girth }
-import ./glaze { Glaze, Height, Patch, Percent, Thickness }
+import ./glaze { Coat, Glaze, Height, Patch, Percent, Thickness }
 import ./palette { Color }
 import ./plane { Point, whole }
 import ./tip { step_length }
@@ -27,6 +28,36 @@ pub fn Mug.new(clay: Color, height: Height, rng: random.Rng) -> Mug {
 }
 
 pub fn Mug.rub(edit self, dye: Color) { @crackle.rub(dye) }
+
+// The finished mug as it prints. Shades are chosen from this, and not from the script's colors,
+// since a colorway can put a crack on its own color.
+pub fn Mug.in_colorway(take self, colorway: Colorway) -> Mug {
+  // Every crack and coat is just where it was.
+  claim result.crackle.pieces == @crackle.pieces and identical(result.outlines, @outlines)
+  claim result.glaze.height == @glaze.height and result.glaze.coats.size == @glaze.coats.size
+  claim every at, coat in result.glaze.coats {
+    coat == Coat { ..@glaze.coats[at], tint: coat.tint }
+  }
+
+  // Clay, glaze and dye all follow the colorway. Clear glaze stays clear, and a bare crack bare.
+  claim result.clay == colorway.printed_for(@clay)
+  claim every at, coat in result.glaze.coats {
+    coat.tint == @glaze.coats[at].tint.map(tint => colorway.printed_for(tint))
+  }
+
+  claim every at in 0..@crackle.pieces.size {
+    result.crackle.dye(at) == @crackle.dye(at).map(dye => colorway.printed_for(dye))
+  }
+
+  var mug = self
+  mug.clay = colorway.printed_for(mug.clay)
+  for edit coat in mug.glaze.coats {
+    coat.tint = coat.tint.map(tint => colorway.printed_for(tint))
+  }
+
+  mug.crackle.recolor(colorway)
+  mug
+}
 
 // What hits a mug. Each blow but a shiver leaves a mark of its own.
 pub type Blow = shiver | draft | spoon(Aim) | handle

@@ -1,5 +1,4 @@
 import ./crackle { Piece }
-import ./glaze { Coat }
 
 fn painted(coats: [Coat], seed: Int = 1) -> Mug {
   var mug = Mug(:cream, 1200, random.new(seed))

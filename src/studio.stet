@@ -1,6 +1,7 @@
 // Performs a script.
 import ./chronicle { Chronicle }
 import ./cloth
+import ./colorway { Colorway, as_written }
 import ./crackle
 import ./details { Target }
 import ./format { Format }
@@ -19,10 +20,16 @@ const default_title = "Cloth from Cracking Mugs"
 
 // Returns the SVG. It can reach no clock, file or source of chance, so only its arguments decide
 // what the cloth looks like. A seed that's given here overrides the script's.
-pub fn print_cloth(source: [u8], seed: Seed?, format: Format) -> Text uses nothing {
-  // The claims about cracks and dye are on these two, and there's no way round them.
+pub fn print_cloth(
+  source: [u8],
+  seed: Seed?,
+  format: Format,
+  colorway: Colorway = as_written,
+) -> Text uses nothing {
+  // The claims about cracks and dye are on these three, and there's no way round them.
   claim never uses crackle.Crackle.add except [mug.Mug.strike]
   claim never uses crackle.Crackle.rub except [Studio.act]
+  claim never uses crackle.Crackle.recolor except [mug.Mug.in_colorway]
 
   parsed = script.parse(source)
   studio = perform(parsed, seed else parsed.seed else default_seed)
@@ -32,7 +39,8 @@ pub fn print_cloth(source: [u8], seed: Seed?, format: Format) -> Text uses nothi
     story: studio.story(),
   }
 
-  cloth.unroll(studio.shelf.slots.map(slot => slot.mug), studio.rolled, label, format)
+  mugs = studio.shelf.slots.map(slot => slot.mug.in_colorway(colorway))
+  cloth.unroll(mugs, studio.rolled, label, format)
 }
 
 // Returns the repeat's bands and size. The script is still performed, since a trap may roll a band.

@@ -172,6 +172,15 @@ test "the title, the seed and the story reach the cloth" {
   expect svg.contains(">[1] Somebody tapped Cy. [2] In went cream, all round.<")
 }
 
+test "a crack is deep where a colorway prints it on its own color" {
+  source = "shelve a marigold eggcup called Pip; tap; rub crimson"
+  colorway = Colorway.read(each("marigold=crimson", "marigold=indigo,crimson=indigo"))
+    else panic("no colorway")
+  svg = print_cloth(source, none, Format { turns: 1 }, colorway)
+  expect svg.count(`<g fill="none"`) == 1
+  expect svg.contains("stroke=\"{colorway.printed_for(:crimson).deep_hex}\"")
+}
+
 const showpieces: [(Str, [u8])] = embed "../showpieces/"
 
 test "every showpiece prints, with cracks on every mug and dye in every crack" {
