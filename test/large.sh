@@ -21,5 +21,11 @@ echo 'repeat 10 times { roll all, turn 33, mirrored, upturned }' >> large.mugs
 grep -q 'width="2000000mm"' large.svg
 test "$(grep -c '^<svg y=' large.svg)" = 200
 
+# In this colorway every dyed crack is deep, and only the selvage's test dot is still crimson.
+"$PROGRAM" large.mugs --turns 1000 -o large.svg \
+  --colorway indigo=marigold,crimson=marigold,cream=marigold
+test "$(grep -o '#b8172f' large.svg | wc -l)" = 1
+test "$(grep -o 'fill="none" stroke="[^"]*"' large.svg | sort -u)" = 'fill="none" stroke="#bd7c08"'
+
 echo 'shelve eggcup Pip; tap' | "$PROGRAM" - --turns 1000 --girth 50 --width 3000 -o large.svg
 test "$(grep -c '^<svg y=' large.svg)" = 343

@@ -64,9 +64,9 @@ NEARBY = sorted(
 )
 
 
-def check_shades(script, seed):
+def check_shades(script, seed, options=""):
     """A crack is deep just where it's on its own color. Returns the inks that were checked."""
-    cloth, rng, seen = Cloth(script, 2, seed), random.Random(seed), set()
+    cloth, rng, seen = Cloth(script, 2, seed, options), random.Random(seed), set()
     band = cloth.bands[0]
     places = [
         (mark, *point)
@@ -138,6 +138,11 @@ seen = set()
 for seed in range(24):
     seen |= check_shades(random_script(random.Random(seed)), seed)
 assert seen == set(itertools.product(NAMES, [False, True])), seen
+
+# A colorway can print a crack and its ground alike, though the script has them differ.
+for seed, (named, printed) in enumerate(itertools.permutations(NAMES, 2)):
+    check_shades(random_script(random.Random(seed)), seed, f"--colorway {named}={printed}")
+assert check_shades(AMA, 1, "--colorway marigold=indigo,crimson=indigo") == {("indigo", True)}
 
 # These waves have narrow gaps between their slopes, which close up as the glaze spreads.
 check_shades("shelve cup Ann; tap; sneeze; rub indigo; paint it with 50 indigo waves, size 200", 1)
