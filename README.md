@@ -12,7 +12,7 @@ Open the SVG in a browser. `--seed` overrides the script's seed, `--turns` sets 
 mug rolls (1 to 1,000, and 4 if it's left out), and a script named `-` is read from standard input.
 It exits with 1 for a faulty script, 2 for a wrong option or an unreadable file, and 3 if the cloth
 couldn't be written. A closed pipe ends it quietly, with 141. For a tile or a real size, see
-[For the printer](#for-the-printer).
+[For the printer](#for-the-printer), and for other colors, [Colorways](#colorways).
 
 ## A first script
 
@@ -126,6 +126,27 @@ With `--measure --girth 320`, the half drop above gives:
 A drawing program may show that a band's opacity is 99.9%. That changes no color, and keeps a browser
 from drawing a hairline where two bands meet.
 
+## Colorways
+
+`--colorway` prints the same cloth in other colors. This puts Fan Dance on a crimson ground:
+
+    out/mugcloth showpieces/fan-dance.mugs --colorway marigold=crimson,crimson=marigold > out/red.svg
+
+It takes one or more pairs, with commas between them and no spaces. `marigold=crimson` prints what
+the script calls marigold as crimson. Each side is `indigo`, `marigold`, `crimson` or `cream`, in any
+case. The pairs apply all at once, so those two make a swap, and a color that's on no pair's left
+prints as itself.
+
+- Clay, glaze and dye all follow the colorway. A mug that's `clear`, or has no color, counts as
+  cream. Clear glaze stays clear, and a crack with no dye stays gray.
+- Two colors may print alike. A crack that then lies on its own color takes the deeper shade, so with
+  just `marigold=crimson`, crimson cracks still show on a marigold mug.
+- The selvages keep their own colors, and the story keeps the script's words.
+- It goes with every other option, and makes no difference to what `--measure` prints.
+
+An empty or incomplete pair, any other color word (`clear` too) and one color on the left of two
+pairs are wrong options, even with `--measure`.
+
 ## Limits
 
 The potter refuses a script that passes one of these, as she does any faulty script.
@@ -199,6 +220,17 @@ Only tested: which mugs and settings a `roll` means, upturning, what `--measure`
 of this reaches the SVG. Tests compare each band of a cloth, a tile and a cut bolt with its mug's
 plain band, mark for mark, and see that none shows on another band or a selvage. Hairlines between
 tiles and between bands are looked for in Chromium alone.
+
+**A colorway changes only colors.** Proved:
+- Once its pairs have been read, a colorway is refused just when a color is on the left of two. Each
+  pair's left color prints as its right, and any other as itself.
+- Putting a finished mug in a colorway moves, adds and loses no crack or coat. Its clay and each
+  coat's and crack's color follow the colorway, clear glaze stays clear, and a bare crack stays bare.
+
+Only tested: reading the option's text, that the colors reach the SVG, that shades go by the printed
+colors, and that the bands, the selvages, the story and `--measure` are unchanged. Tests compare a
+cloth, a tile and a bolt with the plain one, mark for mark, and with the pattern from a script whose
+color words were changed.
 
 **The same script gives the same cloth.** The compiler checks that turning a script into SVG uses no
 clock, file or outside chance, so the script, the seed and the options are all that decide the
