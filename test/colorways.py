@@ -40,10 +40,13 @@ def marks_of(cloth, colorway):
 
 
 def split(cloth):
-    """The SVG's text for the pattern, and for the selvages or the tile's description."""
-    words = r'<desc>.*</desc>|<g><rect (?s:.*)'
-    [maker] = re.findall(words, cloth.svg.decode())
-    return cloth.svg.decode().replace(maker, ""), maker
+    """The SVG's text for the pattern, and for the selvages or the tile's description.
+
+    The first line goes with the selvages, since a longer story makes the whole cloth wider.
+    """
+    size, rest = cloth.svg.decode().split("\n", 1)
+    [maker] = re.findall(r"<desc>.*</desc>|<g><rect (?s:.*)", rest)
+    return rest.replace(maker, ""), size + maker
 
 
 def check(script, turns, options, seed, colorway):
