@@ -178,59 +178,67 @@ those three she reports whichever is passed first, and steps on a tie.
 
 ## What's proved, and what's only tested
 
-A mug holds its cracks as short straight pieces. The proofs are about their center lines, so the
-round end of a bold crack may show a little past a fine one.
+Several of the rules below share these gaps:
+- It's only tested that each sentence does the right thing to the right mugs, with the right
+  settings. So a proof about a rub holds once that rub's color and mugs are known.
+- It's only tested that the mugs, the layout and the story reach the SVG. Most tests read its text,
+  and don't see it as a viewer draws it. REVIEWS.md has three faults that only show there.
+- The limits' figures, such as 200 bands, are only tested. The proofs use whatever the program has.
 
-**A crack stops at an older one.** Proved:
+**A crack stops at an older one.** A mug holds its cracks as short straight pieces. The proofs are
+about their center lines, so the round end of a bold crack may show a little past a fine one. Proved:
 - No piece crosses or touches an older one, except at the point where it starts, even across the
-  seam. A piece is only refused if it runs into an older one, by the same test.
-- A crack is one unbroken line from its start, wherever the seam falls, and once an older crack has
-  blocked a step, it takes no more. One that grows both ways never starts on an older one.
+  seam.
+- A crack is one unbroken line from its start, wherever the seam falls, and it goes no further once
+  an older one has blocked it. One that grows both ways never starts on an older one.
 
-Only tested: the routes that cracks take, and that a blocked crack ends right beside the older one.
+Only tested: that a mishap cracks a hot mug at all, the routes that cracks take, and that a blocked
+crack ends right beside the older one.
 
 **Dye colors the cracks so far.** Proved:
 - A rub gives its color to every bare crack on the mugs that it's for, and changes no other. A
   mishap leaves its new cracks bare. No sentence moves a crack, loses one or recolors one.
-- When a band's pieces are grouped for drawing, each goes in just one group, which has its dye.
+- When a mug's cracks are sorted by dye for drawing, none is lost, doubled or given another dye.
 
-Only tested: which mugs a sentence means, and the SVG's text. Tests read every piece back from the
-SVG, follow it from a script's `rub` to its color, and see that it's on top of the glaze.
+Only tested: that cracks are drawn on top of the glaze.
 
-**Dye shows on its own color.** It's proved that, given what was found beneath each piece, steadying
-a line's shade only changes pieces beside an edge, and leaves none plain that would vanish. Only
-tested: finding what's beneath a piece, that the chosen shade reaches the SVG, that outlines don't
-flicker, and that each deep shade has a contrast of at least 1.3 with all four colors.
+**Dye shows on its own color.** Proved, once the color beneath each piece has been found:
+- Away from a glaze's edge, a piece takes the deep shade just if it's on its own color.
+- Beside an edge, it's still deep if it lies wholly on its own color.
 
-**Patterns join.** It's proved that a layer's range of turns leaves out none that reaches the cloth,
-given how far the layer reaches. Only tested: that reach, that the SVG has the same glaze and cracks
-on every turn, that glaze meets itself round the mug, and that a hairline is no darker on the seam.
+Only tested: finding the color beneath and the edges, that an outline keeps to one shade, and that
+each deep shade has a contrast of at least 1.3 with all four colors.
+
+That doesn't mean that every crack can be seen. An outline that's dyed the color of the clay around
+it merges with that clay, and can hide a narrow motif altogether.
+
+**Patterns join.** This is mostly only tested: that every turn has the same glaze and cracks, that
+glaze meets itself round the mug, and that a hairline is no darker on the seam. It's proved that
+the turns chosen for printing a coat or a crack include every one where it could show, once it's
+known how far it hangs over the seam.
 
 **The repeat and its size.** Proved:
 - Rolling a mug adds its band below the others, takes one step, changes no mug and adds nothing to
   the story. It's refused just when there are 200 bands or 100,000 steps already.
-- However a band is mirrored and slid, its mug's drawing reaches both ends of the cloth, and its seam
-  is at the same place in each turn, whatever the cloth's length.
-- The bands are laid out in order, over and over, with no gap or overlap, to just the pattern's
-  width, and only that edge cuts one short.
+- However a band is mirrored and slid, its seam is at the same place in each turn, and it reaches
+  both ends of the cloth if its mug is drawn with a turn to spare.
+- The bands are laid out in order, over and over, with no gap or overlap. They fill just the
+  pattern's width, and only its edge cuts one short.
 - That width is one repeat for a tile, is within a quarter of a millimeter of a `--width`, and
-  otherwise is the fewest whole repeats that make two turns. Scaling a length rounds nothing off.
+  otherwise is the fewest whole repeats that make two turns. Sizes in millimeters aren't rounded.
 
-Only tested: which mugs and settings a `roll` means, upturning, what `--measure` prints, and that all
-of this reaches the SVG. Tests compare each band of a cloth, a tile and a cut bolt with its mug's
-plain band, mark for mark, and see that none shows on another band or a selvage. Hairlines between
-tiles and between bands are looked for in Chromium alone.
+Only tested: that the repeat is the rolled bands or else the whole shelf, the turn to spare,
+upturning, what `--measure` prints, and that no band spills onto another or a selvage. Hairlines
+between tiles and between bands are looked for in Chromium alone.
 
 **A colorway changes only colors.** Proved:
 - Once its pairs have been read, a colorway is refused just when a color is on the left of two. Each
   pair's left color prints as its right, and any other as itself.
-- Putting a finished mug in a colorway moves, adds and loses no crack or coat. Its clay and each
-  coat's and crack's color follow the colorway, clear glaze stays clear, and a bare crack stays bare.
+- Putting a finished mug in a colorway moves, adds and loses no crack or coat. Its clay, glaze and
+  dye follow the colorway, clear glaze stays clear, and a bare crack stays bare.
 
-Only tested: reading the option's text, that the colors reach the SVG, that shades go by the printed
-colors, and that the bands, the selvages, the story and `--measure` are unchanged. Tests compare a
-cloth, a tile and a bolt with the plain one, mark for mark, and with the pattern from a script whose
-color words were changed.
+Only tested: reading the option's text, that every mug is put in the colorway, that shades go by the
+printed colors, and that the bands, the selvages, the story and `--measure` are unchanged.
 
 **The same script gives the same cloth.** The compiler checks that turning a script into SVG uses no
 clock, file or outside chance, so the script, the seed and the options are all that decide the
@@ -239,27 +247,29 @@ cloth. A test holds each showpiece to the same bytes.
 **Pings, handles, traps and the story.** Proved:
 - A chain of disasters runs away from the window, and counts a mug as cracked just if it gained a
   crack. Every mug in it loses heat, or had none and is reported as too cold.
-- A handle reaches the end of the shelf. A ping only goes from a mug that cracked to one that isn't
-  muffled, and if a mishap cracks its own mug, it always reaches such a neighbor.
+- A sneeze at a mug that still has its handle reaches the end of the shelf.
+- A ping only goes from a mug that cracked to one that isn't muffled. The mug that a mishap happens
+  to always pings such a neighbor if it cracks, unless its handle flew.
 - A mishap springs the traps of just the mugs that gained a crack, and the others go on waiting.
-  Each sprung trap's block is queued to run on its mug.
-- Each chain is recorded as it happened, and the record keeps every event, in order.
+  Each sprung trap is put in line to happen to its mug.
+- Each chain is added to the story as it happened, after the earlier events.
 
-Only tested, mostly against a plain performer on random scripts: how far a ping carries, the order
-in which blocks and sprung traps run, that rubs and named mishaps are recorded, and the story's
-words. Another test sees that all of a long story fits on the selvage.
+Only tested: that `muffle` muffles a mug for good and `when` sets a trap, how far a ping carries,
+that blocks and sprung traps do run and in what order, and that rubs and named mishaps are in the
+story. So are the story's words, and that all of a long one fits on the selvage.
 
 **Faulty scripts.** Proved:
 - Reading a script never crashes, whatever its bytes, and nor does the potter's explanation, short
   of running out of memory.
 - A script that's refused goes to the potter, the command exits with 1, and nothing is saved.
-- A name that's accepted has at most 40 characters. Counting a step fails just when 100,000 have
-  been counted, and no sentence adds more to the waiting blocks and traps than it counts steps.
+- A name that's accepted has at most 40 characters.
+- A step is refused just when 100,000 have been counted, and each block or trap that's waiting has
+  cost a step.
 
-Only tested: which scripts are refused, what the potter says and on which line, and how soon. That
-includes the limits on mugs and coats, and what counts as a step, which is compared with a plain
-performer on random scripts. Also only tested: that a script that's been read can be performed and
-drawn without a crash, that a failed save leaves the old cloth alone, that what's saved is the
-cloth, and that `--out` never overwrites the script. Arithmetic and indexes that aren't proved safe
-are checked as the program runs, and so is that each coordinate is a finite number, which the proofs
-about cracks assume.
+Only tested:
+- Which scripts are refused, what the potter says and on which line. That includes the limits on
+  mugs and coats, what counts as a step, and that a runaway script is stopped promptly.
+- That a script that's been read can be performed and drawn without a crash. Arithmetic, indexes and
+  coordinates that aren't proved safe are checked as the program runs.
+- That what's saved is the cloth, that a failed save leaves the old one alone, and that `--out`
+  never overwrites the script.
