@@ -65,3 +65,55 @@ coats. In Chromium: seams, selvages, narrow motifs and the far end of 1,000 turn
   crimson=marigold` exits with 2, but says only "too many arguments for SCRIPT".
 - **Should a decimal comma be refused?** `paint Otto with indigo spots, size 12,5` paints five spots
   of size 12, with no warning.
+
+## 2027-01-07, a second look
+
+The code hasn't changed since the review above, so its bugs stand, and these are numbered after them.
+
+**Tried.** In Chromium, 120 random mugs with coats painted between mishaps. Each one's tile matched
+its plain cloth and a rolled band, slid, mirrored or upturned, but for a stray pixel or two in three
+mugs. Away from edges, each sampled crack had the right shade for the color drawn beneath it. Also
+cloths at other zooms, the selvage's fit at ten girths, bolts of 11 m, each mishap's mark, crowded and
+covered motifs, and bold cracks that end on fine ones. Titles with markup, joiners or the wrong
+quotes, odd numbers and the largest seed. Pipes, closed streams, odd file names, and a cloth fed back
+as a script. Seven taps on a tankard with 50 heavy coats took under 4 s, and the debug and release
+builds give the same bytes for each showpiece.
+
+### Bugs, worst first
+
+**4. A cloth made with no options can show pale hairlines between its bands.**
+
+    shelve a cream cup called Pip
+    paint Pip with 4 indigo spots, size 150
+    tap Pip; rub crimson
+
+- Right: unbroken indigo, since the glaze covers the whole cup. README.md says that a browser is kept
+  from drawing a hairline where two bands meet, and rule 9 says that tiles make just the cloth's
+  pattern, with no hairline.
+- Seen, opening the SVG in Chromium at 125% or 150% (`--force-device-scale-factor=1.25`): a pale line
+  runs along the cloth at some of the joins. There's none at 100%. It also shows in an `<img>` that
+  scales the cloth, with other mugs whose glaze reaches the rim and the foot.
+- Adding `roll Pip`, which should print the same cloth, gets rid of the lines.
+- Any cure changes the plain cloth's bytes, which rules 11 and 13 forbid.
+
+**5. A title without quotes can lose its first words, with no warning.**
+
+    title The Sneeze
+    shelve Bo
+
+- Right: the potter's "I need one title, in quotes", as for `title Market Day`, or else the whole
+  title.
+- Seen: it exits with 0, and the selvage reads `SNEEZE · GUARANTEED REAL ACCIDENTS`. `title A Cold
+  Spoon` gives the title `Spoon`. So does a tile, where no selvage shows the loss.
+
+### For the owner to decide
+
+- **Should an outline have gaps?** README.md says that every mishap cracks thick glaze round its
+  edge. But with `shelve Otto; paint Otto with 6 crimson spots; tap Otto; rub indigo`, two of the
+  twelve scallops have no outline. With 12 spots, over half have none, and the edge looks dashed. The
+  seed decides which. Thick glaze also gets no outline where it ends at a thin motif painted on it.
+- **Should the story say "all round" of a rub that named one mug?** `shelve Otto; tap Otto; rub indigo
+  into Otto; shelve Pip; tap Pip` says "In went indigo, all round". That was so at the time, but the
+  story doesn't tell of shelving, and Pip's band has no indigo.
+- **Should curly quotes count as quotes?** `title “Market Day”` is told that it needs quotes, with no
+  word on which kind. `title “Tea”` prints its quotes, and `title “No#5”` prints just `“No`.
