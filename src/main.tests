@@ -263,6 +263,19 @@ test "glaze and both shades of dye follow a colorway, and a bare crack stays gra
   })
 }
 
+test "outlines in the clay's color are deep, so small spots aren't lost" with scenarios {
+  input = """
+    shelve an indigo eggcup called Pip
+    paint Pip with 3 cream spots, size 9
+    tap Pip; rub indigo
+    """
+  with_tool(() => {
+    ran = run_command("- --tile", input: input)
+    expect ran.exit_code == 0 and not ran.stdout.contains(`stroke="#1b2563"`)
+    expect codec.hex(sha256.sha256(ran.stdout)[..8]) == "e9941fc35ade50bf"
+  })
+}
+
 test "a colorway makes no difference to --measure" with scenarios {
   stdout = "Ama 120 mm\nPip 56 mm\nHem 56 mm\nRepeat: 320 x 232 mm\n"
   with_tool(() => {

@@ -181,6 +181,15 @@ test "a crack is deep where a colorway prints it on its own color" {
   expect svg.contains("stroke=\"{colorway.printed_for(:crimson).deep_hex}\"")
 }
 
+test "narrow spirals aren't wiped out by dye that prints like the clay" {
+  (dye, pairs) = each(("indigo", "indigo=indigo"), ("crimson", "crimson=indigo"))
+  source = "shelve an indigo eggcup Pip; paint Pip with 6 cream spirals; tap Pip; rub {dye}"
+  svg = print_cloth(source, none, Format {}, Colorway.read(pairs) else panic("no colorway"))
+  outlines = svg.split_text(`<g fill="none" `).filter(group => group.contains(`stroke-width="52"`))
+  expect not outlines.is_empty()
+  expect outlines.all(group => group.starts_with("stroke=\"{Color.indigo.deep_hex}\""))
+}
+
 const showpieces: [(Str, [u8])] = embed "../showpieces/"
 
 test "every showpiece prints, with cracks on every mug and dye in every crack" {
