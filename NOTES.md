@@ -12,17 +12,14 @@ None.
 6. A faulty script, or one that passes a limit, gets an explanation from the potter, with its line.
    It exits with 1 and saves nothing, so it never spoils a cloth that was saved earlier.
 7. The limits change no crack and no story of a script that's within them.
-8. Every dyed crack shows against whatever is beneath it, in any colorway, and looks the same on
-   every turn, even across the seam.
+8. Every dyed crack shows against whatever it lies on or runs along, in any colorway, and looks the
+   same on every turn, even across the seam.
 9. Tiles laid side by side and one below another make just the cloth's pattern, with no gap or
    hairline, however the bands are rolled.
 10. Every band of a mug has that mug's very cracks, glaze and shades, and none spills onto another
     band or a selvage.
-11. Without `roll`, `--tile`, `--girth` and `--width`, every cloth is byte for byte as it was before
-    they were added, unless it has a colorway.
-12. A colorway changes only colors. Every crack, coat and band is just where it was, and the story
+11. A colorway changes only colors. Every crack, coat and band is just where it was, and the story
     and the selvages are the same.
-13. Without `--colorway`, every cloth and tile is byte for byte as it was before that was added.
 
 ## Other rules
 - A mug or a mishap has to be named above any line that uses it, so no mishap can cause itself.
@@ -35,8 +32,11 @@ None.
   Text that she can't read at all, such as an unclosed quotation, comes before any other fault.
 - A line ends at LF, CR LF, CR, U+0085, U+2028 or U+2029.
 - A `clear` mug is bare cotton, which is cream.
-- A line that wavers along a glaze's edge keeps one shade until it gets clear. That's the deep one
-  if most of it is on its own color, or if any of it would otherwise vanish.
+- A crack follows a glaze's edge where it keeps to it for ten pixels or more, or throughout if it
+  never gets clear of it. One that only crosses an edge changes shade there.
+- The outlines that one blow cracks round one coat count as one. If any of them touches its own
+  color, they're all deep wherever they run along it. If none does, they stay plain.
+- A crack's shade goes by its own mug alone, and not by the band or selvage that's printed next to it.
 - A crack's own color is the one that it prints in. So where a colorway prints its dye and its ground
   alike, it takes the deep shade, though the script gave them different colors.
 - If `--colorway` is given twice, only the last counts, as with any other option.

@@ -83,8 +83,10 @@ another, but two that stop on opposite sides of an older one may look like a cro
 
 **Dye on its own color.** Where a dyed crack lies on clay or glaze of its own color, it prints in a
 deeper shade. What counts is the color beneath it on the finished cloth, even from a coat that was
-painted after the rub. Within four pixels of a glaze's edge it may have either shade, so that an
-outline can keep to one.
+painted after the rub. A crack that follows a glaze's edge is deep too, if it touches its own color
+on either side, as an outline in the clay's color does. Within four pixels of an edge, any other
+crack may have either shade. An outline keeps to its shade a pixel or so further out, and through
+a notch or a gap that its glaze has closed.
 
 ## The repeat
 
@@ -202,15 +204,15 @@ crack ends right beside the older one.
 
 Only tested: that cracks are drawn on top of the glaze.
 
-**Dye shows on its own color.** Proved, once the color beneath each piece has been found:
+**Dye shows on its own color.** Proved, once the colors beneath and beside each piece have been found:
 - Away from a glaze's edge, a piece takes the deep shade just if it's on its own color.
 - Beside an edge, it's still deep if it lies wholly on its own color.
+- A vein or an outline that touches its own color while it follows an edge is deep wherever it
+  follows one. If it never gets clear of the edge, that's all of it.
 
-Only tested: finding the color beneath and the edges, that an outline keeps to one shade, and that
-each deep shade has a contrast of at least 1.3 with all four colors.
-
-That doesn't mean that every crack can be seen. An outline that's dyed the color of the clay around
-it merges with that clay, and can hide a narrow motif altogether.
+Only tested: finding those colors and the edges, which stretches follow an edge in a crack that does
+get clear, that an outline keeps to one shade, and that each deep shade has a contrast of at least
+1.3 with all four colors.
 
 **Patterns join.** This is mostly only tested: that every turn has the same glaze and cracks, that
 glaze meets itself round the mug, and that a hairline is no darker on the seam. It's proved that

@@ -38,6 +38,10 @@ const points_per_side = 140
 
 pub fn Coat.gap(self) -> F64 { F64(girth) / F64(@copies) }
 
+pub fn Coat.has_same_edge(self, other: Coat) -> Bool {
+  self == Coat { ..other, thickness: @thickness, tint: @tint }
+}
+
 fn Coat.radius(self, height: Height) -> F64 { F64(@size * height) / 200.0 }
 
 fn Coat.half_gap(self, height: Height) -> F64 { @gap() / 2.0 / @radius(height) }

@@ -2,7 +2,7 @@
 //
 // This follows the shapes that are printed, which aren't quite those that a crack feels. Clear
 // glaze hides nothing, and colored glaze spreads a little, which closes any narrow gap.
-import ./glaze { Glaze, Height, Patch }
+import ./glaze { Coat, Glaze, Height, Patch }
 import ./palette { Color }
 import ./plane { Point, whole }
 
@@ -13,7 +13,7 @@ const row_height = 20.0
 
 // The border of one copy in a colored coat, as straight lines. Each is listed in every row that its
 // glaze reaches. The other copies are `gap` apart, on and on past the seam.
-type Stencil { tint: Color, gap: F64, rows: List<List<(Point, Point)>> }
+type Stencil { coat: Coat, tint: Color, gap: F64, rows: List<List<(Point, Point)>> }
 
 pub type Ground { clay: Color, height: Height, stencils: List<Stencil> }
 
@@ -22,7 +22,7 @@ pub fn Ground.new(clay: Color, glaze: Glaze) -> Ground {
   for index, coat in glaze.coats {
     tint = coat.tint else continue
     corners = glaze.border(Patch { coat: index, place: 0 })
-    stencils.push(Stencil { tint, gap: coat.gap(), rows: rows_of(corners, glaze.height) })
+    stencils.push(Stencil { coat, tint, gap: coat.gap(), rows: rows_of(corners, glaze.height) })
   }
 
   Ground { clay, height: glaze.height, stencils }
@@ -43,10 +43,14 @@ fn rows_of(corners: [Point], height: Height) -> List<List<(Point, Point)>> {
 }
 
 // The point may be on any turn of the mug. Nothing is printed past the rim or the foot, so a point
-// there has the color that's on it.
-pub fn Ground.color_at(self, point: Point) -> Color {
+// there has the color that's on it. `without` leaves out a coat, and any that has the same edge.
+pub fn Ground.color_at(self, point: Point, without: Coat? = none) -> Color {
   on_mug = Point { ..point, y: point.y.clamp(0.0, F64(@height)) }
-  @stencils.last_where(stencil => stencil.covers(on_mug))?.tint else @clay
+  top = @stencils.last_where(stencil => {
+    stencil.covers(on_mug) and not (without is some(coat) and coat.has_same_edge(stencil.coat))
+  })
+
+  top?.tint else @clay
 }
 
 fn Stencil.covers(self, point: Point) -> Bool {

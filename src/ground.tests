@@ -14,6 +14,16 @@ test "the last colored coat shows, even through clear glaze" {
   expect [2000, 2500, 2900].map(x => ground.at(x, 1000)) == [:crimson, :indigo, :cream]
 }
 
+test "a coat can be left out, along with any that has its edge" {
+  spot = Coat { motif: :spot, size: 20 }
+  ground = ground_of([
+    Coat { motif: :spot, tint: :indigo },
+    Coat { ..spot, tint: :crimson },
+    Coat { ..spot, tint: :marigold, thickness: :thin },
+  ])
+  expect ground.color_at(Point { x: 2000.0, y: 1000.0 }, without: spot) == :indigo
+}
+
 test "glaze spreads past its edge, on every turn and over the seam" {
   ground = ground_of([Coat { motif: :spot, tint: :indigo, turn: 50 }])  // Its radius is 800.
   (seam, way) = (girth * each(-1, 0, 1, 5), each(-1, 1))

@@ -18,10 +18,11 @@ pub type Mug {
   pub readonly crackle: Crackle,
   pub readonly heat: Heat,
   rng: random.Rng,
-
-  // The pieces that one blow cracked round one coat, from each key's position up to its value.
-  pub readonly outlines: Map<Size, Size> = Map(),
+  pub readonly outlines: Map<Size, Outline> = Map(),  // By the position of each one's first piece.
 }
+
+// The pieces that one blow cracked round one coat, up to the position `end`.
+pub data Outline { coat: Size, end: Size }
 
 pub fn Mug.new(clay: Color, height: Height, rng: random.Rng) -> Mug {
   Mug { clay, glaze: Glaze { height }, crackle: Crackle(), heat: kiln_heat, rng }
@@ -134,7 +135,8 @@ fn Mug.crack_edges(edit self) {
       }
     }
 
-    if @crackle.pieces.size > start { @outlines[start] = @crackle.pieces.size }
+    end = @crackle.pieces.size
+    if end > start { @outlines[start] = Outline { coat: index, end } }
   }
 }
 

@@ -26,6 +26,38 @@ test shades {
   "OOoxoxoxXX"     => "DDDDDDD---"
 }
 
+// A letter for each piece, which is three pixels long: t touches its own color, a is only along its
+// edge, n is only near it, and X is clear. The answer has D for deep.
+fn shades_beside(letters: Str) -> Text {
+  line = letters.char_list().map(letter => Footing {
+    is_touching: letter == 't',
+    edge: if letter == 'X' { :clear } else if letter == 'n' { :near } else { :along },
+    length: 30,
+  })
+
+  shade_line(line, 0, following(line)).map(is_deep => if is_deep { "D" } else { "-" }).join("")
+}
+
+test shades_beside {
+  "t"           => "D"
+  "aaaaa"       => "-----"
+  "nnatann"     => "DDDDDDD"
+  "XtttX"       => "-----"
+  "XXttt"       => "-----"
+  "XnataanX"    => "--DDDD--"
+  "tXaaaa"      => "------"
+  "ttttXaaaaXt" => "DDDD-DDDD--"
+}
+
+test "a crack that grows both ways along an edge is measured from one tip to the other" {
+  pieces = [(100, 30), (130, 30), (160, 30), (100, -30), (70, -30), (40, -30)].map(
+    ((x, dx)) => Piece { x, y: 0, dx, dy: 0 }
+  )
+  (along, clear) = (Footing { edge: :along, length: 30 }, Footing { length: 30 })
+  expect followers(pieces, [along, along, clear, along, along, clear])
+    == [true, true, false, true, true, false]
+}
+
 test "a line that never leaves an edge has one shade" (pieces: List<Footing>) {
   deep = steadied(pieces.map(piece => Footing { ..piece, is_beside_edge: true }))
   expect deep.all(is_deep => is_deep == deep[0])

@@ -203,12 +203,12 @@ test "every showpiece prints, with cracks on every mug and dye in every crack" {
 
 // Somebody may have kept a seed for its cloth. If a change is meant to alter the cloth, look at the
 // showpieces again, and put their new digests here.
-test "each showpiece prints the cloth that it always has, byte for byte" {
+test "each showpiece prints the cloth that's on record, byte for byte" {
   (file, digest) = each(
     ("bare-bones.mugs", "f487be6834fbb9b9"),
-    ("fan-dance.mugs", "451eaf484ae34ee8"),
+    ("fan-dance.mugs", "66f63091742e9191"),
     ("first-crack.mugs", "eb336ed954f6cc45"),
-    ("market-day.mugs", "deef92230bcbc849"),
+    ("market-day.mugs", "5ddb0e452cc91d78"),
     ("night-draft.mugs", "9b85d626fba63413"),
     ("one-sneeze.mugs", "a9de11ec47536c02"),
   )

@@ -119,7 +119,8 @@ def check_outlines(motif, seed):
         # A coat that goes on a cooler mug has a finer outline.
         script = f"shelve indigo cup Ann; {chill}; paint it with crimson {coat}; tap; rub "
         assert check_outline(script + "crimson", seed)
-        assert not check_outline(script + "indigo", seed)
+        assert check_outline(script + "indigo", seed)
+        assert not check_outline(script + "marigold", seed)
 
     # Here another coat's edge runs along the outline, a little further in each time. A spiral
     # that's much smaller leaves one side of the arm and covers the other, which needs both shades.
