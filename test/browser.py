@@ -16,6 +16,7 @@ SCRIPT = """
 shelve a cream eggcup called Ann; shelve a marigold cup called Bo
 paint all with 4 indigo spots, size 200
 """
+CUP = "shelve a cream cup called Pip; paint Pip with 4 indigo spots, size 150"
 ROLLS = "roll Ann; roll Ann, upturned; roll Bo, mirrored, turn 100; roll Ann, turn 37, mirrored"
 
 if not shutil.which("chromium"):
@@ -75,3 +76,5 @@ check_all_indigo(SCRIPT + ROLLS, "--tile", tiles("width=173"))
 check_all_indigo(SCRIPT + ROLLS, "--tile --girth 53", tiles(""))
 check_all_indigo(SCRIPT, "--tile", tiles("width=211"))
 check_all_indigo(SCRIPT + ROLLS, "", '<img src="shown.svg" width=931 style="margin:-40px -9px">')
+check_all_indigo(SCRIPT, "", '<img src="shown.svg" width=931 style="margin:-40px -9px">')
+check_all_indigo(CUP, "", '<img src="shown.svg" width=2000 style="margin:-70px -9px">')  # At 125%.
