@@ -1,5 +1,6 @@
 import codec
 import sha256
+import ./band { Turns }
 import ./palette { Color }
 import ./potter { Trouble }
 
@@ -245,6 +246,19 @@ test "any script makes a cloth or is explained" (scraps: [Scrap; 6], has_mug: Bo
   }
 
   expect svg.ends_with("</svg>\n")
+}
+
+test "with no roll, a cloth is just as it is with 'roll all' at its end" (
+  scraps: [Scrap; 3],
+  turns: Turns,
+  sized: Format,
+) {
+  lines = scraps.filter(scrap => scrap is :paint | :paint_all | :spoon | :sneeze | :rub)
+  source =
+    "shelve an indigo eggcup Ann; shelve eggcup Bo\n" + lines.map(scrap => scrap.text).join("")
+  for format in [Format { turns }, sized] {
+    expect print_cloth(source, none, format) == print_cloth(source + "roll all", none, format)
+  }
 }
 
 test "a damaged showpiece is read or explained" (which: u8, position: u16, new_byte: u8?) {
