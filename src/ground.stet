@@ -46,11 +46,9 @@ fn rows_of(corners: [Point], height: Height) -> List<List<(Point, Point)>> {
 // there has the color that's on it. `without` leaves out a coat, and any that has the same edge.
 pub fn Ground.color_at(self, point: Point, without: Coat? = none) -> Color {
   on_mug = Point { ..point, y: point.y.clamp(0.0, F64(@height)) }
-  top = @stencils.last_where(stencil => {
+  @stencils.last_where(stencil => {
     stencil.covers(on_mug) and not (without is some(coat) and coat.has_same_edge(stencil.coat))
-  })
-
-  top?.tint else @clay
+  })?.tint else @clay
 }
 
 fn Stencil.covers(self, point: Point) -> Bool {
