@@ -15,11 +15,12 @@ None.
 8. Every dyed crack shows against whatever it lies on or runs along, in any colorway, and looks the
    same on every turn, even across the seam.
 9. Tiles laid side by side and one below another make just the cloth's pattern, with no gap or
-   hairline, however the bands are rolled.
+   hairline, however the bands are rolled. Nor is there one between the bands of any cloth.
 10. Every band of a mug has that mug's very cracks, glaze and shades, and none spills onto another
     band or a selvage.
 11. A colorway changes only colors. Every crack, coat and band is just where it was, and the story
     and the selvages are the same.
+12. A cloth with no rolled band prints just as it does with `roll all` at its end.
 
 ## Other rules
 - A mug or a mishap has to be named above any line that uses it, so no mishap can cause itself.

@@ -91,8 +91,8 @@ a notch or a gap that its glaze has closed.
 ## The repeat
 
 The cloth prints one set of bands over and over, from top to bottom. That repeat is the whole shelf,
-unless a `roll` happens. Then it's one band for each mug that's rolled, in order, so this is a half
-drop with every other row mirrored:
+just as with `roll all` at the end, unless a `roll` happens. Then it's one band for each mug that's
+rolled, in order, so this is a half drop with every other row mirrored:
 
     roll Ama
     roll Ama, turn 50, mirrored

@@ -25,20 +25,8 @@ claim every piece: Piece { piece.dx.abs() + piece.width / 2 < overhang }
 // A band runs on this far under what follows it, so that no gap shows when the picture is scaled.
 pub const underlap = 40
 
-// The mug's band, cut to size, for a cloth that's just the shelf.
-pub fn draw(mug: Mug, place: Int, turns: Turns) -> Html {
-  (length, height) = (turns * girth, mug.glaze.height)
-  clay: Html = "<rect width=\"{length}\" height=\"{height}\" fill=\"{mug.clay.hex}\"/>"
-  """
-    <svg id="mug{place}" width="{length}" height="{height}">
-    {stamp_layers(mug, place, turns, clay)}
-    </svg>
-
-    """
-}
-
 // The mug's band with a turn to spare, and running over every edge. `lay` cuts pieces from it.
-pub fn draw_uncut(mug: Mug, place: Int, turns: Turns) -> Html {
+pub fn draw(mug: Mug, place: Int, turns: Turns) -> Html {
   (length, height) = ((turns + 1) * girth + 2 * underlap, mug.glaze.height + 2 * underlap)
   clay: Html = "<rect x=\"{-underlap}\" y=\"{-underlap}\" width=\"{length}\" height=\"{height}\" fill=\"{mug.clay.hex}\"/>"
   "<g id=\"mug{place}\">\n{stamp_layers(mug, place, turns + 1, clay)}\n</g>\n"

@@ -85,7 +85,7 @@ test "a band is the color of its mug's clay" {
   clay = each(Color.all)
   expect draw(Mug(clay, 800, random.new(1)), 0, 2)
     .text()
-    .contains("<rect width=\"8000\" height=\"800\" fill=\"{clay.hex}\"/>")
+    .contains("<rect x=\"-40\" y=\"-40\" width=\"12080\" height=\"880\" fill=\"{clay.hex}\"/>")
 }
 
 test "a bare crack is a gray hairline, however wide it gapes" {
@@ -96,7 +96,7 @@ test "a bare crack is a gray hairline, however wide it gapes" {
 test "glaze that hangs over the seam is stamped in from beyond both ends of the cloth" {
   var mug = Mug(:cream, 4000, random.new(1))
   mug.glaze.coats.push(Coat { motif: :fan, tint: :indigo, size: 200 })  // From -4,400 to 8,400.
-  svg = draw(mug, 0, 2).into_text()
+  svg = draw(mug, 0, 1).into_text()  // With its spare turn, that's two.
   for turn in -2..=3 {
     expect svg.count("<use href=\"#mug0-0\" x=\"{turn * girth}\"/>") == 1
   }

@@ -23,14 +23,10 @@ pub fn unroll(mugs: [Mug], rolled: [Band], label: Label, format: Format) -> Text
   end = top.width + pattern_width
   width = end + bottom.width
 
-  // The plain shelf needs no posing, and somebody may have kept its cloth, so its bytes are fixed.
-  is_plain = rolled.is_empty() and format == Format { turns: format.turns }
   var drawings = List<Html>(), passes = List<Html>()
   for place, mug in mugs {
-    if is_plain {
+    if repeat.any(each => each.place == place) {
       drawings.push(band.draw(mug, place, format.turns))
-    } else if repeat.any(each => each.place == place) {
-      drawings.push(band.draw_uncut(mug, place, format.turns))
     }
   }
 
@@ -38,13 +34,7 @@ pub fn unroll(mugs: [Mug], rolled: [Band], label: Label, format: Format) -> Text
     Band { place, pose } = repeat[pass.band]
     y = top.width + pass.top
     depth = min(pass.depth + underlap, width - y)  // A tile's last band has nothing to go under.
-    if is_plain {
-      clay: Html =
-        "<rect y=\"{y}\" width=\"{length}\" height=\"{depth}\" fill=\"{mugs[place].clay.hex}\"/>"
-      passes.push("{clay}<use href=\"#mug{place}\" y=\"{y}\"/>\n")
-    } else {
-      passes.push(band.lay(mugs[place], place, pose, format.turns, y, depth))
-    }
+    passes.push(band.lay(mugs[place], place, pose, format.turns, y, depth))
   }
 
   (across, down) = (format.svg_length(length), format.svg_length(width))

@@ -6,8 +6,8 @@ test "a short shelf is printed again until the cloth is wide enough, between its
   svg = unroll(mugs, [], Label { title: "Tea", seed: 1, story: ["Oops."] }, Format { turns: 3 })
   expect svg.contains(`width="1200" height="1051"`)
   expect svg.count(`<use href="#mug0"`) == 3
-  expect svg.contains(`<use href="#mug0" y="500"/>`)
-  expect svg.contains(`<use href="#mug1" y="9300"/>`)
+  expect svg.contains(`<svg y="500" width="12000" height="2440"><use href="#mug0"`)
+  expect svg.contains(`<svg y="9300" width="12000" height="840"><use href="#mug1"`)
   expect svg.contains(`translate(0 10100)`)
 }
 

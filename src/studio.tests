@@ -206,12 +206,12 @@ test "every showpiece prints, with cracks on every mug and dye in every crack" {
 // showpieces again, and put their new digests here.
 test "each showpiece prints the cloth that's on record, byte for byte" {
   (file, digest) = each(
-    ("bare-bones.mugs", "f487be6834fbb9b9"),
+    ("bare-bones.mugs", "a4088ef20c4f5c5b"),
     ("fan-dance.mugs", "66f63091742e9191"),
-    ("first-crack.mugs", "eb336ed954f6cc45"),
-    ("market-day.mugs", "5ddb0e452cc91d78"),
-    ("night-draft.mugs", "9b85d626fba63413"),
-    ("one-sneeze.mugs", "a9de11ec47536c02"),
+    ("first-crack.mugs", "b3c58e422a851f03"),
+    ("market-day.mugs", "e98ac4e219f1c642"),
+    ("night-draft.mugs", "283dd5bbc732abbd"),
+    ("one-sneeze.mugs", "5f2a9ad7b24f7e96"),
   )
   (_, source) = showpieces.first_where(showpiece => showpiece.0 == file) else panic("no such file")
   expect codec.hex(sha256.sha256(print_cloth(source, none, Format {}))[..8]) == digest

@@ -76,15 +76,14 @@ def check_seams(cracks, at_least):
     assert len(seams[0]) >= at_least and all(seam == seams[0] for seam in seams), seams
 
 
-def check_turns(cloth, band, is_rolled):
+def check_turns(cloth, band):
     """Each turn of the mug shows the same glaze and cracks, in the same colors and layers."""
     assert (band.left, band.right) == (0, TURNS * GIRTH) == (cloth.box.left, cloth.box.right)
     marks = [mark for mark in cloth.marks if mark.clip == band]
     kinds = [mark.kind for mark in marks]
     assert kinds == sorted(kinds, key=["rect", "glaze", "crack"].index), "a layer is out of order"
-    clay = marks[0].box
-    if is_rolled:  # Its clay runs over every edge, and is cut to the band.
-        clay = (*map(max, clay[:2], band[:2]), *map(min, clay[2:], band[2:]))
+    clay = marks[0].box  # It runs over every edge, and is cut to the band.
+    clay = (*map(max, clay[:2], band[:2]), *map(min, clay[2:], band[2:]))
     assert clay == band, "the clay doesn't fill the band"
 
     turns = [
@@ -103,7 +102,7 @@ def check_cloth(cloth, mugs, cracks_per_seam, rolls=0):
         cracks = cracks_of(cloth, band)
         check_no_crossing(cracks)
         check_seams(cracks, cracks_per_seam)
-        check_turns(cloth, band, is_rolled=rolls > 0)
+        check_turns(cloth, band)
 
 
 for seed in (1, 2):

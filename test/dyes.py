@@ -45,7 +45,7 @@ def check_on_top(cloth, band, dyes, ages, rng):
     ages_of_marks = {mark: ages[piece] for piece, mark in cracks.items()}
     for piece in rng.sample(sorted(cracks), min(len(cracks), 60)):
         x, y = piece[0]
-        if 200 < x < GIRTH - 200 and y < band.bottom:
+        if 200 < x < GIRTH - 200 and y < cloth.foot(band):
             top = cloth.top_mark(x, y)
             assert top.kind == "crack", (piece, top.kind)
             assert top.color == dyes[piece] or ages_of_marks[top] < ages[piece], piece

@@ -24,7 +24,8 @@ def touches_own(cloth, mark, piece):
     sides = [
         ((ax + bx) / 2 + way * (by - ay), (ay + by) / 2 - way * (bx - ax)) for way in (reach, -reach)
     ]
-    return any(band.top <= y < band.bottom and cloth.ground(x, y).name == mark.color for x, y in sides)
+    grounds = (cloth.ground(x, y) for x, y in sides if band.top <= y < cloth.foot(band))
+    return any(ground.name == mark.color for ground in grounds)
 
 
 def check_no_crack_merges(script, seed, options):

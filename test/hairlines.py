@@ -11,7 +11,7 @@ def shades_of_cracks(cloth):
         cloth.shade(x, y)
         for mark in cloth.marks_in(cloth.bands[0], "crack")
         for x, y in mark.points
-        if min(abs(x - GIRTH), abs(x - GIRTH / 2)) < 40 and y < cloth.bands[0].bottom
+        if min(abs(x - GIRTH), abs(x - GIRTH / 2)) < 40 and y < cloth.foot(cloth.bands[0])
     }
 
 

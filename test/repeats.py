@@ -46,7 +46,7 @@ def check_marks(cloth, band, roll):
     left = GIRTH + (slide if roll.mirrored else -slide) % GIRTH
 
     def to_band(x, y):
-        down = plain_band.bottom - y if roll.upturned else y - plain_band.top
+        down = PLAIN.foot(plain_band) - y if roll.upturned else y - plain_band.top
         return left + GIRTH - x if roll.mirrored else x - left, down
 
     expected = layers([mark for mark in PLAIN.marks if mark.clip == plain_band], left, to_band)

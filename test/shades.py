@@ -68,15 +68,16 @@ def check_shades(script, seed, options=""):
     """A crack is deep just where it's on its own color. Returns the inks that were checked."""
     cloth, rng, seen = Cloth(script, 2, seed, options), random.Random(seed), set()
     band = cloth.bands[0]
+    foot = cloth.foot(band)
     places = [
         (mark, *point)
         for mark in cloth.marks_in(band, "crack")
         for point in mark.points
-        if GIRTH / 2 <= point[0] < 3 * GIRTH / 2 and point[1] < band.bottom and mark.color != "bare"
+        if GIRTH / 2 <= point[0] < 3 * GIRTH / 2 and point[1] < foot and mark.color != "bare"
     ]
     on_seam = [place for place in places if abs(place[1] - GIRTH) < 40]
     for mark, x, y in on_seam[:30] + rng.sample(places, min(len(places), 150)):
-        nearby = ((x + dx, y + dy) for dx, dy in NEARBY if band.top <= y + dy < band.bottom)
+        nearby = ((x + dx, y + dy) for dx, dy in NEARBY if band.top <= y + dy < foot)
         grounds = (cloth.ground(*place) for place in nearby)
         fits = any((ground.name == mark.color) == mark.ink.is_deep for ground in grounds)
         assert fits, (script, seed, mark.color, x, y)

@@ -143,6 +143,10 @@ class Cloth:
     def marks_in(self, band, kind):
         return [mark for mark in self.marks if mark.clip == band and mark.kind == kind]
 
+    def foot(self, band):
+        """Where the band ends, though it runs on under the next, which has to be there."""
+        return self.bands[self.bands.index(band) + 1].top
+
     def top_mark(self, x, y):
         return next(mark for mark in reversed(self.marks) if mark.covers(x, y))
 
