@@ -36,6 +36,27 @@ test "the potter explains a faulty script, and the old cloth is kept" with scena
   })
 }
 
+test "a title that isn't in straight quotes is refused, on its line" with scenarios {
+  (input, options, line) = each(
+    ("title The Sneeze\nshelve Bo\n", "-o old.svg", 1),
+    ("title A Cold Spoon\nshelve Bo\n", "-o old.svg", 1),
+    ("shelve Bo\ntitle “No#5”\n", "--tile", 2),
+    ("seed 3\nshelve Bo\ntitle Tea\n", "--measure", 3),
+  )
+  with_tool(() => {
+    ran = run_command("- {options}", input: input)
+    expect ran.exit_code == 1 and ran.stdout.is_empty() and read_file("old.svg") == "old"
+    expect ran.stderr.starts_with("-:{line}:") and ran.stderr.contains("straight quotes")
+  })
+}
+
+test "a title in straight quotes may hold curly ones" with scenarios {
+  with_tool(() => {
+    ran = run_command("- --tile", input: "title \"The “Sneeze” #5\"\nshelve Bo\n")
+    expect ran.exit_code == 0 and ran.stdout.contains("<title>The “Sneeze” #5</title>")
+  })
+}
+
 test "a wrong command line exits with 2, and a failed save with 3" with scenarios {
   with_tool(() => {
     expect run_command("x")
