@@ -178,3 +178,31 @@ test "a name may have 40 characters, however many bytes they take or fold into" 
     ..,
   }
 }
+
+// Scraps of a title, some of which would mean something else outside its quotes.
+table Scrap | text: Str {
+  filler    | "The "
+  word      | "Tea "
+  number    | "5"
+  comma     | ","
+  comment   | "#"
+  opening   | "“"
+  closing   | "”"
+  single    | "'"
+}
+
+test "a title is kept whole if it's in straight quotes, and is otherwise refused" (
+  scraps: List<Scrap>,
+) {
+  title = scraps.map(scrap => scrap.text).join("")
+  expect parse("{shelved}title \"{title}\"").title == title
+
+  source = "{shelved}title {each(title, "“{title}”", "\"{title}”", "“{title}\"")}"
+  _ = parse(source) catch complaint {
+    expect complaint.spot.line == 3
+    expect potter.explain(complaint, "x", source).contains("straight quotes")
+    return
+  }
+
+  panic("the script was accepted")
+}
