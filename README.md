@@ -47,7 +47,7 @@ The colors are `indigo`, `marigold`, `crimson` and `cream`.
 
 | Sentence | What it does |
 |-|-|
-| `title "Market Day"`, `seed 7` | Name the cloth, and choose its luck. The seed is 1 if it's left out. |
+| `title "Market Day"`, `seed 7` | Name the cloth, and choose its luck. A title has to be in straight double quotes, and may hold curly ones. The seed is 1 if it's left out. |
 | `shelve a crimson tankard called Otto` | Puts a hot `eggcup`, `cup`, `mug` or `tankard` at the far end of the shelf. A taller one prints a wider band. Plain `shelve Otto` is a cream mug. |
 | `paint Otto with 3 thick marigold spots` | Paints 1 to 50 `spots`, `fans`, `spirals`, `leaves` or `waves` evenly round the mug, over any earlier coat. Glaze is `thick` and `clear` unless you say `thin` or a color, which prints as a flat patch. |
 | `open the window` | A draft blows long streaks through thin glaze. Its ping can reach four more mugs. |

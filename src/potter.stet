@@ -43,7 +43,8 @@ fn Trouble.advice(self) -> Text {
   match self {
     :not_text => "This isn't UTF-8 text. I fire pots, I don't break codes."
     :unprintable => "There's a control character here, and no dye will print it. Take it out."
-    :unclosed_quote => "You opened a quotation and wandered off. Close it on the same line."
+    :unclosed_quote => "You opened a quotation and wandered off. Close it on the same line. "
+      + "A title needs straight quotes at both ends."
     :unknown(word, some(guess)) => "I've looked everywhere for '{word}'. Did you mean '{guess}'?"
     :unknown(word, none) => "'{word}' is no mug that you've shelved, and no word of mine. "
       + "I stock {listed(Color.all.map(color => color.name))}, "
@@ -132,6 +133,6 @@ test "the potter points at the fault, even past tabs and wide letters" {
     tea.mugs:2:4: The potter rubs her eyes.
          茶 "Tea
             ^
-    "You opened a quotation and wandered off. Close it on the same line."
+    "You opened a quotation and wandered off. Close it on the same line. A title needs straight quotes at both ends."
     """
 }

@@ -104,8 +104,10 @@ fn Parser.read_verb(edit self, verb: Verb, sentence: Sentence) {
   match verb {
     :title => {
       last = sentence.size - 1
-      if last == 0 or not sentence[1..last].all(details.is_filler) {
-        fail first.complaint(:missing("one title, in quotes", verb))
+      if last == 0
+          or not sentence[last].is_quoted()
+          or not sentence[1..last].all(details.is_filler) {
+        fail first.complaint(:missing("one title, in straight quotes", verb))
       }
 
       if @script.title is not none { fail first.complaint(:set_twice(verb)) }

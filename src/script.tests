@@ -67,7 +67,7 @@ test "each fault is found on its line" {
   expect trouble_with(List.filled_by(120, at => "shelve M{at}\n").join("")) == (99, :too_many_mugs)
   expect trouble_with("shelve OTTO") == (1, :name_taken("OTTO"))
   expect trouble_with("seed 1\nseed 2") == (2, :set_twice(:seed))
-  expect trouble_with("title Market Day") == (1, :missing("one title, in quotes", :title))
+  expect trouble_with("title Market Day") == (1, :missing("one title, in straight quotes", :title))
   expect parse(each("", "open the window\nshelve Otto")) fails Complaint {
     trouble: :empty_shelf,
     ..,
