@@ -2,9 +2,11 @@
 """Has Chromium lay out the selvages, and checks where it puts their letters."""
 import collections
 import html
+import itertools
 import json
 import os
 import pathlib
+import random
 import re
 import shutil
 import subprocess
@@ -60,5 +62,46 @@ def check_fright(first, second):
     assert from_the_left(line).startswith(told), from_the_left(line)
 
 
+# Some end in a sign that has no direction of its own, and the longest are wider than a line.
+LEFT_TO_RIGHT = ["Bo", "Ольга!", "茶碗", "Zed" + "🍵" * 30 + "?"]
+RIGHT_TO_LEFT = [
+    "שרה", "דוד!", "ليلى", "عمر7", "ܡܪܝܡ", "ހށނ", "ߊߡߊ", "𞤀𞤣𞤢", "𐤀𐤁𐤂", "\ufb2aלמ", "נ" + "🍵" * 30 + "-?+",
+]
+
+
+def random_script(rng):
+    """Every kind of event, for four mugs and a mishap whose names are left as blanks."""
+    lines = [f"shelve eggcup {{{place}}}" for place in range(4)] + ["mishap {4} {{ tap it }}"]
+    for _ in range(8):
+        verb = rng.choice(["tap", "sneeze", "open window", "drop spoon", "rub indigo", "{4}"])
+        mugs = " and ".join(f"{{{place}}}" for place in rng.sample(range(4), rng.randint(1, 3)))
+        lines.append(f"repeat {rng.choice([1, 1, 2])} {{{{ {verb} {mugs} }}}}")
+    return "\n".join(lines)
+
+
+def check_story(lines, script, names):
+    """It has the words that it would with Latin names. Only a name's own letters may run leftward."""
+    latin = "".join(line.text for line in Cloth(script.format(*"VWXYZ"), 1).texts if line.size == 125)
+    owners = [
+        (char, (at, name) if name in RIGHT_TO_LEFT else None)
+        for at, letter in enumerate(latin.replace(" ", ""))
+        for name in [dict(zip("VWXYZ", names)).get(letter, letter)]
+        for char in name
+    ]
+    for line in lines:
+        letters = [letter for letter in line if letter.char != " "]
+        runs = itertools.groupby(owners[:len(letters)], key=lambda each: each[1])
+        told = "".join("".join(char for char, _ in run)[::-1 if name else 1] for name, run in runs)
+        assert from_the_left(letters) == told, (from_the_left(letters), told)
+        del owners[:len(letters)]
+    assert not owners
+
+
 check_fright("שרה", "דוד")
 check_fright("ليلى", "عمر")
+
+rng = random.Random(1)
+cases = [(random_script(rng), rng.sample(LEFT_TO_RIGHT + RIGHT_TO_LEFT, 5)) for _ in range(24)]
+cloths = [Cloth(script.format(*names), 1 + at % 2) for at, (script, names) in enumerate(cases)]
+for (_, story), case in zip(lay_out(cloths), cases, strict=True):
+    check_story(story, *case)
