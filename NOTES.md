@@ -9,6 +9,7 @@ None.
 3. The pattern joins perfectly where it wraps round a mug.
 4. The same script and seed give the same cloth, byte for byte.
 5. The selvage, or a tile's description, reports every disaster, in the order that it happened.
+   As a viewer draws it, the story runs from left to right and names the right mug, in any alphabet.
 6. A faulty script, or one that passes a limit, gets an explanation from the potter, with its line.
    It exits with 1 and saves nothing, so it never spoils a cloth that was saved earlier.
 7. The limits change no crack and no story of a script that's within them.
@@ -31,6 +32,8 @@ None.
   repeat's for each round, is counted as that begins.
 - The whole script is read before anything happens, and the potter reports just the first fault.
   Text that she can't read at all, such as an unclosed quotation, comes before any other fault.
+- In the story, a name reads in the direction of its first letter. One with any right-to-left letter
+  is put between Unicode's invisible isolate marks, in a tile's description too.
 - A line ends at LF, CR LF, CR, U+0085, U+2028 or U+2029.
 - A `clear` mug is bare cotton, which is cream.
 - A crack follows a glaze's edge where it keeps to it for ten pixels or more, or throughout if it

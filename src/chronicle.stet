@@ -1,4 +1,5 @@
 // The record of what went wrong, and how it's told on the selvage.
+import ./direction { isolated }
 import ./palette { Color }
 import ./shelf { Link, Place }
 
@@ -38,10 +39,11 @@ pub fn Chronicle.record(edit self, take event: Event) {
 pub fn Chronicle.tell(self, names: [Text]) -> List<Text> {
   if @entries.is_empty() { return ["Nothing went wrong. The potter is suspicious."] }
 
+  shown = names.map(name => isolated(name))
   var sentences = List<Text>()
   for index, entry in @entries {
     again = if entry.times > 1 { ", {entry.times} times over" } else { "" }
-    sentences.push("[{index + 1}] {entry.event.tell(names)}{again}.")
+    sentences.push("[{index + 1}] {entry.event.tell(shown)}{again}.")
   }
 
   sentences
@@ -49,7 +51,7 @@ pub fn Chronicle.tell(self, names: [Text]) -> List<Text> {
 
 fn Event.tell(self, names: [Text]) -> Text {
   match self {
-    :named_mishap(name, place) => "{names[place]} was in for “{name}”"
+    :named_mishap(name, place) => "{names[place]} was in for “{isolated(name)}”"
     :chain(links) => links.map(link => tell_link(link, names[link.place])).join(" → ")
     :rub(dye, places) => "In went {dye.name}, for {places.map(place => names[place]).join(", ")}"
     :rub_all(dye) => "In went {dye.name}, all round"

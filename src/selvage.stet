@@ -1,6 +1,7 @@
 // The plain strips along the cloth's two edges, and the words that are printed on them.
 import markup
 import unicode
+import ./direction
 import ./palette { Color }
 
 pub data Label { title: Text, seed: Int, story: List<Text> }
@@ -33,8 +34,9 @@ pub fn bottom(label: Label, length: Int) -> Strip {
 fn strip(text: Str, font_size: Int, left: Int, length: Int, extras: Html) -> Strip {
   // A letter in a monospaced font is a little over three fifths as wide as the font's size.
   columns = (length - left - margin) * 100 / (font_size * 62)
-  var lines = List<Html>(), y = 50
-  for line in wrap(text, columns) {
+  var wrapped = wrap(text, columns), lines = List<Html>(), y = 50
+  direction.isolate_each_line(edit wrapped)
+  for line in wrapped {
     y += font_size * 7 / 5
     lines.push("<text x=\"{left}\" y=\"{y}\">{line}</text>\n")
   }

@@ -27,6 +27,11 @@ test "what can't be read or printed is refused" {
   }
 }
 
+test "a script can't hold the marks that keep a name's direction" {
+  mark = each('\u{2066}', '\u{2067}', '\u{2068}', '\u{2069}', '\u{202e}', '\u{200f}')
+  expect split("shelve a{mark}") fails Complaint { trouble: :unprintable, .. }
+}
+
 test "any bytes are split or explained" (source: List<u8>) {
   _ = split(source) catch complaint {
     expect potter.explain(complaint, "x", source).contains("^")
