@@ -57,6 +57,22 @@ test "a title in straight quotes may hold curly ones" with scenarios {
   })
 }
 
+test "a title of twenty hearts wraps after twelve, on the shortest cloth" with scenarios {
+  heart = "\u{2764}\u{fe0f}"
+  input = "title \"{heart.repeat(20)}\"\nshelve a tankard called Bo\nroll Bo\n"
+  lines = """
+    <text x="930" y="316">{heart.repeat(12)}</text>
+    <text x="930" y="582">{heart.repeat(8)} ·</text>
+    <text x="930" y="848">GUARANTEED REAL</text>
+    <text x="930" y="1114">ACCIDENTS · SEED 1</text>
+    """
+  with_tool(() => {
+    ran = run_command("- --turns 1", input: input)
+    expect ran.exit_code == 0 and ran.stdout.contains(lines)
+    expect ran.stdout.contains(`viewBox="0 0 4000 9710"`)
+  })
+}
+
 test "a wrong command line exits with 2, and a failed save with 3" with scenarios {
   with_tool(() => {
     expect run_command("x")
