@@ -105,3 +105,15 @@ cases = [(random_script(rng), rng.sample(LEFT_TO_RIGHT + RIGHT_TO_LEFT, 5)) for 
 cloths = [Cloth(script.format(*names), 1 + at % 2) for at, (script, names) in enumerate(cases)]
 for (_, story), case in zip(lay_out(cloths), cases, strict=True):
     check_story(story, *case)
+
+# Every kind of emoji stays on the cloth, in a title and in a name.
+EMOJI = ["❤️", "❤", "🌶", "⛈", "🍵", "7️⃣", "🇬🇭", "👍🏽", "☝🏽", "👨\u200d👩\u200d👧", "🏳️\u200d🌈"]
+cases = [(emoji, turns) for emoji in EMOJI for turns in (1, 2)]
+names = {emoji: "Bo" + emoji * (38 // len(emoji)) for emoji in EMOJI}
+cloths = [
+    Cloth(f'title "{emoji * 70} {f"{emoji} " * 30}"; shelve eggcup {names[emoji]}; tap; tap; sneeze', turns)
+    for emoji, turns in cases
+]
+for (emoji, _), cloth, (title, story) in zip(cases, cloths, lay_out(cloths), strict=True):
+    assert sum(line.text.count(emoji) for line in cloth.texts if line.size == 190) == 100, emoji
+    assert all(0 < each.left <= each.right < cloth.box.right for line in title + story for each in line), emoji
