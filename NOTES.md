@@ -58,4 +58,6 @@ None.
   which traps roll a band. Options that are wrong together are wrong with it too.
 - A tile stretches to fill the box that it's shown in, so rounding to whole pixels leaves no gap.
 - The selvage counts an event that happens several times running, and grows to hold all the rest.
+- An emoji is whatever Unicode lists as one, even a bare ❤. But digits, `#`, `*`, ©, ®, ‼, ⁉ and ™
+  are letters, unless U+FE0F or a keycap follows.
 - `--out` can't name the script itself, even one that's redirected to standard input.

@@ -88,6 +88,10 @@ on either side, as an outline in the clay's color does. Within four pixels of an
 crack may have either shade. An outline keeps to its shade a pixel or so further out, and through
 a notch or a gap that its glaze has closed.
 
+**The selvages.** The title and the story wrap to the cloth's length. An emoji takes the room of two
+letters, however many code points it has, and no line breaks inside one. The fit depends on the
+viewer's fonts. The story runs from left to right, and each name reads in its own direction.
+
 ## The repeat
 
 The cloth prints one set of bands over and over, from top to bottom. That repeat is the whole shelf,

@@ -114,14 +114,14 @@ pub fn explain(complaint: Complaint, file_name: Str, source: [u8]) -> Text {
   Spot { line, column } = complaint.spot
   var report = "{file_name}:{line}:{column}: The potter {gestures[line % gestures.size]}.\n"
   if words.tidied(source).utf8_lossy().lines().get(line - 1) is some(text) {
-    var shown = "", indent = 0
+    var shown = "", before = ""
     for at, char in text.char_list() {
       visible = if char == '\t' { ' ' } else if char.is_unsafe_to_print() { '?' } else { char }
       shown.push_char(visible)
-      if at < column - 1 { indent += unicode.char_width(visible) }
+      if at < column - 1 { before.push_char(visible) }
     }
 
-    report.add("    {shown}\n    {" ".repeat(indent)}^\n")
+    report.add("    {shown}\n    {" ".repeat(unicode.display_width(before))}^\n")
   }
 
   report + "\"{complaint.trouble.advice()}\""
@@ -135,4 +135,10 @@ test "the potter points at the fault, even past tabs and wide letters" {
             ^
     "You opened a quotation and wandered off. Close it on the same line. A title needs straight quotes at both ends."
     """
+}
+
+test "the potter takes an emoji for two letters, however many code points it has" {
+  emoji = each("\u{2764}\u{fe0f}", "\u{1f44d}\u{1f3fd}")
+  complaint = Complaint { spot: Spot { line: 1, column: 4 }, trouble: :stray_brace }
+  expect explain(complaint, "x", "{emoji} }").contains("\n       ^\n")
 }

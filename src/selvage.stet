@@ -54,7 +54,8 @@ fn strip(text: Str, font_size: Int, left: Int, length: Int, extras: Html) -> Str
 fn wrap(text: Str, columns: Int) -> List<Text> {
   var lines = List<Text>(), line = "", used = 0
   for word in text.words() {
-    if used > 0 and used + 1 + unicode.display_width(word) <= columns {
+    glyphs = glyphs_of(word)
+    if used > 0 and used + 1 + glyphs.sum(glyph => glyph.width) <= columns {
       line.add(" ")
       used += 1
     } else if used > 0 {
@@ -62,17 +63,50 @@ fn wrap(text: Str, columns: Int) -> List<Text> {
       used = 0
     }
 
-    for char in word.chars {
-      if used + unicode.char_width(char) > columns {
+    for glyph in glyphs {
+      if used + glyph.width > columns {
         lines.push(replace(edit line, ""))
         used = 0
       }
 
-      line.push_char(char)
-      used += unicode.char_width(char)
+      line.add(glyph.text)
+      used += glyph.width
     }
   }
 
   lines.push(line)
   lines
+}
+
+// Some text that no line breaks inside, and how many letters' room it takes.
+data Glyph { text: Str, width: Int }
+
+fn glyphs_of(word: Str) -> List<Glyph> {
+  var glyphs = List<Glyph>()
+  for cluster in unicode.graphemes(word) {
+    if is_emoji(cluster) {
+      glyphs.push(Glyph { text: cluster, width: 2 })
+    } else {
+      // Any other cluster may be broken, since it could be wider than a line.
+      for (at, char) in unicode.char_indices(cluster) {
+        glyphs.push(Glyph {
+          text: cluster[at..at + char.utf8_size()],
+          width: unicode.char_width(char),
+        })
+      }
+    }
+  }
+
+  glyphs
+}
+
+// The first and last code point of each range.
+const emoji_ranges: List<Int> = unicode.property_ranges("Emoji") else panic("no such property")
+
+// Unicode lists digits and signs such as © too. Those up to ™ are text, unless they're marked as a
+// picture or a keycap.
+fn is_emoji(cluster: Str) -> Bool {
+  (first, _) = cluster.decode_char(0) else return false
+  (first > '™' or cluster.contains("\u{fe0f}") or cluster.contains("\u{20e3}"))
+    and emoji_ranges.chunks(2).any(range => range[0] <= Int(first) <= range[1])
 }

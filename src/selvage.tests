@@ -8,7 +8,9 @@ test "lines break between words where they can" {
 test "wrapping loses no letter, and no line is too long" (text: Text, columns: Columns) {
   lines = wrap(text, columns)
   expect lines.join("").replace(" ", "") == text.words().list().join("")
-  expect lines.all(line => line.char_list().sum(char => unicode.char_width(char)) <= columns)
+  expect lines.all(
+    line => line.words().list().sum(word => unicode.display_width(word) + 1) - 1 <= columns
+  )
 }
 
 // Something that no line may break inside, and how many letters' room it takes.
