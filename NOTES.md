@@ -27,6 +27,8 @@ None.
 - A mug or a mishap has to be named above any line that uses it, so no mishap can cause itself.
 - A name is one word that starts with a letter, and can't be a word of the language.
 - `title`, `seed`, `shelve` and `mishap` can't be inside braces, and the first two can come only once.
+- Filler words may come before a title's quotes, and aren't part of it, so `title The "Sneeze"` is
+  just Sneeze.
 - A name's characters are Unicode code points, as it's written, so a separate accent counts as one.
 - A mug that's named twice in a sentence takes two steps. A named mishap's step for each mug, and a
   repeat's for each round, is counted as that begins.
@@ -43,7 +45,6 @@ None.
 - A crack's shade goes by its own mug alone, and not by the band or selvage that's printed next to it.
 - A crack's own color is the one that it prints in. So where a colorway prints its dye and its ground
   alike, it takes the deep shade, though the script gave them different colors.
-- If `--colorway` is given twice, only the last counts, as with any other option.
 - A ping only travels away from the window, and only from a mug that did crack.
 - A handle cracks muffled mugs too, and flies past cold ones. It outruns the pings, so they startle
   nobody.

@@ -41,7 +41,8 @@ There are more in showpieces/. If you slip, the potter will tell you:
 
 A sentence ends at a line break or a `;`, and `#` starts a comment. After the verb, words can come
 in any order and any case, except that a new name comes last. Commas and these words are only there
-to read well: *a an and at by called cold dye glaze hot in into of on the times with*.
+to read well: *a an and at by called cold dye glaze hot in into of on the times with*. A comma
+only separates words, so `size 12,5` is size 12 and five copies.
 
 The colors are `indigo`, `marigold`, `crimson` and `cream`.
 
@@ -75,11 +76,12 @@ that it's happening to, and elsewhere it's the one that was shelved last. If you
 dyes them all, and a mishap happens to `it` inside those blocks and to the first mug elsewhere.
 
 **How glaze cracks.** Every mishap cracks thick glaze round its edge and along the brush strokes, in
-bold lines, and leaves fine veins in thin glaze. It also cools the mug, so each generation of cracks
-is finer and closer than the last. A mug is cold after four drafts or seven taps, and then nothing
-cracks it. A spoon or a handle leaves its best mark on a mug that hasn't cracked yet, and may leave
-no web or plume where there's no room between the cracks or the glaze's edges. No crack crosses
-another, but two that stop on opposite sides of an older one may look like a crossing.
+bold lines, and leaves fine veins in thin glaze. An outline may have gaps. A mishap also cools the
+mug, so each generation of cracks is finer and closer than the last. A mug is cold after four drafts
+or seven taps, and then nothing cracks it. A spoon or a handle leaves its best mark on a mug that
+hasn't cracked yet, and may leave no web or plume where there's no room between the cracks or the
+glaze's edges. No crack crosses another, but two that stop on opposite sides of an older one may
+look like a crossing.
 
 **Dye on its own color.** Where a dyed crack lies on clay or glaze of its own color, it prints in a
 deeper shade. What counts is the color beneath it on the finished cloth, even from a coat that was
@@ -90,7 +92,8 @@ a notch or a gap that its glaze has closed.
 
 **The selvages.** The title and the story wrap to the cloth's length. An emoji takes the room of two
 letters, however many code points it has, and no line breaks inside one. The fit depends on the
-viewer's fonts. The story runs from left to right, and each name reads in its own direction.
+viewer's fonts. The story runs from left to right, and each name reads in its own direction. "All
+round" in the story means the mugs shelved so far.
 
 ## The repeat
 
@@ -149,6 +152,7 @@ prints as itself.
   just `marigold=crimson`, crimson cracks still show on a marigold mug.
 - The selvages keep their own colors, and the story keeps the script's words.
 - It goes with every other option, and makes no difference to what `--measure` prints.
+- If it's given more than once, only the last `--colorway` counts.
 
 An empty or incomplete pair, any other color word (`clear` too) and one color on the left of two
 pairs are wrong options, even with `--measure`.
@@ -188,7 +192,7 @@ Several of the rules below share these gaps:
 - It's only tested that each sentence does the right thing to the right mugs, with the right
   settings. So a proof about a rub holds once that rub's color and mugs are known.
 - It's only tested that the mugs, the layout and the story reach the SVG. Most tests read its text,
-  and don't see it as a viewer draws it. REVIEWS.md has three faults that only show there.
+  and the few that see it as a viewer draws it use Chromium alone.
 - The limits' figures, such as 200 bands, are only tested. The proofs use whatever the program has.
 
 **A crack stops at an older one.** A mug holds its cracks as short straight pieces. The proofs are
@@ -233,9 +237,9 @@ known how far it hangs over the seam.
 - That width is one repeat for a tile, is within a quarter of a millimeter of a `--width`, and
   otherwise is the fewest whole repeats that make two turns. Sizes in millimeters aren't rounded.
 
-Only tested: that the repeat is the rolled bands or else the whole shelf, the turn to spare,
-upturning, what `--measure` prints, and that no band spills onto another or a selvage. Hairlines
-between tiles and between bands are looked for in Chromium alone.
+Only tested: that the repeat is the rolled bands or else just what `roll all` gives, the turn to
+spare, upturning, what `--measure` prints, and that no band spills onto another or a selvage.
+Hairlines between tiles and between bands are looked for in Chromium alone.
 
 **A colorway changes only colors.** Proved:
 - Once its pairs have been read, a colorway is refused just when a color is on the left of two. Each
@@ -262,7 +266,8 @@ cloth. A test holds each showpiece to the same bytes.
 
 Only tested: that `muffle` muffles a mug for good and `when` sets a trap, how far a ping carries,
 that blocks and sprung traps do run and in what order, and that rubs and named mishaps are in the
-story. So are the story's words, and that all of a long one fits on the selvage.
+story. So are the story's words, their order in a viewer, and that all of a long story or title fits
+on the selvage.
 
 **Faulty scripts.** Proved:
 - Reading a script never crashes, whatever its bytes, and nor does the potter's explanation, short
@@ -273,8 +278,9 @@ story. So are the story's words, and that all of a long one fits on the selvage.
   cost a step.
 
 Only tested:
-- Which scripts are refused, what the potter says and on which line. That includes the limits on
-  mugs and coats, what counts as a step, and that a runaway script is stopped promptly.
+- Which scripts are refused, what the potter says and on which line. That includes a title's
+  quotes, the limits on mugs and coats, what counts as a step, and that a runaway script is stopped
+  promptly.
 - That a script that's been read can be performed and drawn without a crash. Arithmetic, indexes and
   coordinates that aren't proved safe are checked as the program runs.
 - That what's saved is the cloth, that a failed save leaves the old one alone, and that `--out`

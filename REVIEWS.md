@@ -1,5 +1,8 @@
 # Reviews
 
+The five bugs below have since been fixed. The owner has settled every question but the one about a
+space in a colorway, and README.md gives the answers.
+
 ## 2027-01-07, after colorways
 
 **Tried.** 6,000 random scripts with settings at their edges, as cloths, tiles and bolts. Each made
