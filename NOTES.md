@@ -34,15 +34,15 @@ None.
   repeat's for each round, is counted as that begins.
 - The whole script is read before anything happens, and the potter reports just the first fault.
   Text that she can't read at all, such as an unclosed quotation, comes before any other fault.
-- In the story, a name reads in the direction of its first letter. One with any right-to-left letter
-  is put between Unicode's invisible isolate marks, in a tile's description too.
+- In the story, a name reads in the direction of its first letter. One with any right-to-left
+  letter is put between Unicode's invisible isolate marks, in a tile's description too.
 - A line ends at LF, CR LF, CR, U+0085, U+2028 or U+2029.
 - A `clear` mug is bare cotton, which is cream.
 - A crack follows a glaze's edge where it keeps to it for ten pixels or more, or throughout if it
   never gets clear of it. One that only crosses an edge changes shade there.
 - The outlines that one blow cracks round one coat count as one. If any of them touches its own
   color, they're all deep wherever they run along it. If none does, they stay plain.
-- A crack's shade goes by its own mug alone, and not by the band or selvage that's printed next to it.
+- A crack's shade goes by its own mug alone, and not by the band or selvage that's next to it.
 - A crack's own color is the one that it prints in. So where a colorway prints its dye and its ground
   alike, it takes the deep shade, though the script gave them different colors.
 - A ping only travels away from the window, and only from a mug that did crack.
