@@ -49,9 +49,11 @@ class Mark:
     def covers(self, x, y):
         if not (is_within(self.box, x, y) and is_within(self.clip, x, y)):
             return False
-        if self.kind != "crack" and sum(winding(x, y, *side) for side in self.segments()) != 0:
+        low, high = y - self.width / 2, y + self.width / 2
+        level = [(a, b) for a, b in self.segments() if not (a[1] < low > b[1] or a[1] > high < b[1])]
+        if self.kind != "crack" and sum(winding(x, y, *side) for side in level) != 0:
             return True
-        return any(distance(x, y, *side) <= self.width / 2 for side in self.segments())
+        return any(distance(x, y, *side) <= self.width / 2 for side in level)
 
 
 def is_within(box, x, y):
