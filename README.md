@@ -155,7 +155,8 @@ prints as itself.
 - If it's given more than once, only the last `--colorway` counts.
 
 An empty or incomplete pair, any other color word (`clear` too) and one color on the left of two
-pairs are wrong options, even with `--measure`.
+pairs are wrong options, even with `--measure`. So is a space after a comma. Unless the pairs are
+in quotes, the shell splits them there, and the message is "too many arguments for SCRIPT".
 
 ## Limits
 
