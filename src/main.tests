@@ -10,6 +10,9 @@ fn with_tool(scene: fn()) {
   scenarios.run(main, autostart: false, files: files, scene)
 }
 
+// Enough of an output's hash to hold it to the very same bytes.
+fn digest_of(output: Str) -> Text { codec.hex(sha256.sha256(output)[..8]) }
+
 test "the cloth is printed or saved" with scenarios {
   with_tool(() => {
     svg = studio.print_cloth(good, none, Format {})
@@ -129,6 +132,25 @@ test "a tile and a bolt are saved at their real size" with scenarios {
   })
 }
 
+test "a tile has its title, the seed that was used and the story, and only the rolled band"
+    with scenarios {
+  input = """
+    title "Tea & <Co>"
+    seed 7
+    shelve a crimson eggcup called שרה
+    shelve an indigo cup called Bo
+    mishap dip \{ rub cream into it }
+    dip at all
+    roll Bo, upturned, turn 25
+    """
+  with_tool(() => {
+    ran = run_command("- --tile --girth 100 --seed 9", input: input)
+    expect ran.exit_code == 0
+      and ran.stdout.contains("<desc>Seed 9. [1] \u{2067}שרה\u{2069} was in")
+    expect digest_of(ran.stdout) == "5d34f7f7e34fccf4"
+  })
+}
+
 test "a cloth with no roll and no options is made of the same bands as any other" with scenarios {
   input = "shelve a cream tankard called Otto\nshelve a crimson eggcup called Pip\n"
   stdout = """
@@ -212,6 +234,41 @@ test "--measure gives names as shelved, exact numbers and settings in order" wit
     """
   with_tool(() => {
     expect run_command("- --measure --girth 333", input: input) == CommandResult { stdout }
+  })
+}
+
+test "--measure takes --seed over the script's, which can decide whether a trap rolls a band"
+    with scenarios {
+  input = """
+    shelve an eggcup called Ann
+    shelve an eggcup called Bo
+    repeat 2 \{ tap Ann }
+    when Bo cracks \{ roll it, mirrored }
+    tap Ann
+    seed 1
+    """
+  with_tool(() => {
+    expect run_command("- --measure --seed 3", input: input)
+      == CommandResult { stdout: "Bo 70 px, mirrored\nRepeat: 400 x 70 px\n" }
+    expect run_command("- --measure", input: input)
+      == CommandResult { stdout: "Ann 70 px\nBo 70 px\nRepeat: 400 x 140 px\n" }
+  })
+}
+
+test "--measure lists the bands that a named mishap rolls at each mug in turn" with scenarios {
+  input = """
+    shelve a cup called Ann
+    shelve an eggcup called Bo
+    shelve a tankard called Cy
+    mishap hem \{ repeat 2 \{ roll it, turn 10 }; roll Bo, upturned }
+    hem at Cy and all
+    """
+  bands = ["Cy 400", "Ann 150", "Bo 70", "Cy 400"].map(
+    victim => "{victim} px, turn 10\n".repeat(2) + "Bo 70 px, upturned\n"
+  )
+  with_tool(() => {
+    expect run_command("- --measure", input: input)
+      == CommandResult { stdout: bands.join("") + "Repeat: 400 x 2320 px\n" }
   })
 }
 
@@ -334,7 +391,7 @@ test "glaze and both shades of dye follow a colorway, and a bare crack stays gra
       expect ran.stdout.contains("<g fill=\"none\" stroke=\"{ink}\">")
     }
 
-    expect codec.hex(sha256.sha256(ran.stdout)[..8]) == "689e016f3572bda1"
+    expect digest_of(ran.stdout) == "689e016f3572bda1"
   })
 }
 
@@ -347,7 +404,26 @@ test "outlines in the clay's color are deep, so small spots aren't lost" with sc
   with_tool(() => {
     ran = run_command("- --tile", input: input)
     expect ran.exit_code == 0 and not ran.stdout.contains(`stroke="#1b2563"`)
-    expect codec.hex(sha256.sha256(ran.stdout)[..8]) == "e9941fc35ade50bf"
+    expect digest_of(ran.stdout) == "e9941fc35ade50bf"
+  })
+}
+
+test "an outline under a later coat, and veins along a wave, keep their shades" with scenarios {
+  outline = """
+    shelve an indigo eggcup called Pip
+    paint Pip with a fan, size 37, turn 50
+    tap Pip; rub indigo
+    paint Pip with a cream fan, size 37, turn 50
+    """
+  veins = """
+    shelve a cream eggcup called Pip
+    open the window; rub crimson
+    paint Pip with 2 thin crimson waves, size 50
+    """
+  (input, digest) = each((outline, "13a9bd945bc8b035"), (veins, "771ff128fe0bc1e1"))
+  with_tool(() => {
+    ran = run_command("- --tile", input: input)
+    expect ran.exit_code == 0 and digest_of(ran.stdout) == digest
   })
 }
 
@@ -366,6 +442,17 @@ test "a wrong colorway exits with 2 and is named, even with --measure" with scen
     ran = run_command("good --colorway={value} {others}".trim())
     expect ran.exit_code == 2 and ran.stdout.is_empty() and ran.stderr.contains("--colorway")
     expect read_file("tea.svg") is none and read_file("old.svg") == "old"
+  })
+}
+
+test "a space in a colorway exits with 2, in quotes or not" with scenarios {
+  (pairs, message) = each(
+    ("'indigo=cream, cream=indigo'", "must be pairs"),
+    ("indigo=cream, cream=indigo", "too many arguments for SCRIPT"),
+  )
+  with_tool(() => {
+    ran = run_command("good --colorway {pairs}")
+    expect ran.exit_code == 2 and ran.stdout.is_empty() and ran.stderr.contains(message)
   })
 }
 
@@ -424,5 +511,21 @@ test "the potter gives the limit that a script passes, and nothing is saved" wit
     expect ran.exit_code == 1 and ran.stdout.is_empty()
     expect ran.stderr.starts_with("-:{line}:") and ran.stderr.contains(limit)
     expect read_file("old.svg") == "old"
+  })
+}
+
+test "a coat or a band too many is the fault, though a later mug would run out of steps"
+    with scenarios {
+  (lines, limit) = each(
+    (
+      "repeat 50 \{ paint Ann with a spot }\nrepeat 99899 \{ }\npaint all with a spot\n",
+      "50 coats",
+    ),
+    ("repeat 100 \{ roll all }\nrepeat 99699 \{ }\nroll all\n", "200 bands"),
+  )
+  with_tool(() => {
+    ran = run_command("- --measure", input: "shelve Ann\nshelve Bo\n" + lines)
+    expect ran.exit_code == 1 and ran.stdout.is_empty()
+    expect ran.stderr.starts_with("-:5:") and ran.stderr.contains(limit)
   })
 }
