@@ -42,13 +42,23 @@ fn rows_of(corners: [Point], height: Height) -> List<List<(Point, Point)>> {
   rows
 }
 
-// The point may be on any turn of the mug. Nothing is printed past the rim or the foot, so a point
-// there has the color that's on it. `without` leaves out a coat, and any that has the same edge.
-pub fn Ground.color_at(self, point: Point, without: Coat? = none) -> Color {
-  on_mug = Point { ..point, y: point.y.clamp(0.0, F64(@height)) }
+// The point may be on any turn of the mug.
+pub fn Ground.color_at(self, point: Point) -> Color {
+  place = @on_mug(point)
+  @stencils.last_where(stencil => stencil.covers(place))?.tint else @clay
+}
+
+// The color that the point would have without this coat, or any other that has the same edge.
+pub fn Ground.color_without(self, coat: Coat, point: Point) -> Color {
+  place = @on_mug(point)
   @stencils.last_where(stencil => {
-    stencil.covers(on_mug) and not (without is some(coat) and coat.has_same_edge(stencil.coat))
+    stencil.covers(place) and not coat.has_same_edge(stencil.coat)
   })?.tint else @clay
+}
+
+// Nothing is printed past the rim or the foot, so a point there has the color that's on it.
+fn Ground.on_mug(self, point: Point) -> Point {
+  Point { ..point, y: point.y.clamp(0.0, F64(@height)) }
 }
 
 fn Stencil.covers(self, point: Point) -> Bool {

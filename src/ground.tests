@@ -21,7 +21,7 @@ test "a coat can be left out, along with any that has its edge" {
     Coat { ..spot, tint: :crimson },
     Coat { ..spot, tint: :marigold, thickness: :thin },
   ])
-  expect ground.color_at(Point { x: 2000.0, y: 1000.0 }, without: spot) == :indigo
+  expect ground.color_without(spot, Point { x: 2000.0, y: 1000.0 }) == :indigo
 }
 
 test "glaze spreads past its edge, on every turn and over the seam" {

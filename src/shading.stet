@@ -107,7 +107,7 @@ fn footing(piece: Piece, dye: Color, ground: Ground, coat: Coat?) -> Footing {
 
   // An outline runs along whatever its coat was painted on, even in a notch that the glaze closes.
   is_along = is_beside_edge or match coat {
-    some(outlined) => not is_on_own and ground.color_at(middle, without: outlined) == dye
+    some(outlined) => not is_on_own and ground.color_without(outlined, middle) == dye
     none => gap is not none
   }
 
