@@ -1,46 +1,12 @@
 // Chooses the pieces of crack that print in a deeper shade, because they lie on their own color or
 // run along it.
-import math { pi }
 import ./crackle { Piece, girth }
-import ./glaze { Coat }
+import ./footing { Footing }
 import ./ground { Ground }
 import ./mug { Mug }
-import ./palette { Color }
-import ./plane { Point, whole }
-
-// Where to look for an edge that a piece may be following, as (ahead, aside) of its middle. A vein
-// only trembles, but the cracks of one outline are set in by different amounts, and turn corners.
-// None of these is over four pixels from either end of the piece.
-const vein_probes = probes_across(0, 8)
-const outline_probes = probes_across(-16, 16) + probes_across(0, 32) + probes_across(16, 16)
-
-// These are too close together for any glaze to fit between them.
-fn probes_across(ahead: Int, reach: Int) -> List<(Int, Int)> {
-  List.filled_by(2 * reach / 8 + 1, at => (ahead, 8 * at - reach))
-}
-
-// How far past a piece's side to look for its own color. The two touch if there's only a sliver
-// between them. The others allow for a vein's trembling, and for an outline's different insets.
-const sliver = 2
-const vein_gaps: List<Int> = [0, sliver, 12]
-const outline_gaps: List<Int> = [0, sliver, 12, 22]
 
 // A crack that's beside an edge for this far is following it, and not just crossing it.
 const long_way = 100
-
-// What's beneath one piece of crack, and beside it. A bare piece has no color of its own.
-data Footing {
-  is_on_own: Bool = false,       // Most of its length is on its own color.
-  is_hidden: Bool = false,       // So is all of its width.
-  is_beside_edge: Bool = false,  // A probe finds the other side of that color's edge.
-  is_touching: Bool = false,     // It's on that color, or that comes right up to one of its sides.
-  edge: Nearness = :clear,
-  length: u8 = 0,
-}
-
-// How closely a piece keeps to its own color's edge, counting its sides as well as its middle. One
-// that's only `near` would be `along` it if it had another inset.
-type Nearness = along | near | clear
 
 // Says for each of the mug's pieces whether it's deep.
 pub fn deep_pieces(mug: Mug) -> List<Bool> {
@@ -51,10 +17,13 @@ pub fn deep_pieces(mug: Mug) -> List<Bool> {
     start = deep.size
     outline = mug.outlines.get(start)
     (fork, end) = if outline is some(known) { (known.end, known.end) } else { arms(pieces, start) }
-    coat = outline.map(known => mug.glaze.coats[known.coat])
     line = List.filled_by(end - start, at => {
       dye = mug.crackle.dye(start + at) else return Footing {}
-      footing(pieces[start + at], dye, ground, coat)
+      match outline {
+        some(known) =>
+          footing.of_outline(pieces[start + at], dye, ground, mug.glaze.coats[known.coat])
+        none => footing.of_vein(pieces[start + at], dye, ground)
+      }
     })
 
     deep.append(shade_line(line, fork - start, followers(pieces[start..end], line)))
@@ -83,44 +52,6 @@ fn end_of_arm(pieces: [Piece], start: Size) -> Size {
   pieces.size
 }
 
-// `coat` is the one that the piece outlines, or none for a vein.
-fn footing(piece: Piece, dye: Color, ground: Ground, coat: Coat?) -> Footing {
-  start = Point { x: F64(piece.x), y: F64(piece.y) }
-  end = Point { x: F64(piece.x + piece.dx), y: F64(piece.y + piece.dy) }
-  middle = Point { x: (start.x + end.x) / 2.0, y: (start.y + end.y) / 2.0 }
-  heading = start.angle_to(end)
-  is_on_own = [start, middle, end].count(point => ground.color_at(point) == dye) >= 2
-  var is_hidden = is_on_own, is_beside_edge = false
-  for (ahead, aside) in if coat is none { vein_probes } else { outline_probes } {
-    probe = middle.moved(heading, F64(ahead)).moved(heading + pi / 2.0, F64(aside))
-    if (ground.color_at(probe) == dye) != is_on_own {
-      is_beside_edge = true
-      if aside.abs() <= piece.width / 2 { is_hidden = false }
-    }
-  }
-
-  // The first of these at which its own color is to one side, if it isn't on that already.
-  gaps: [Int] = if is_on_own { [] } else if coat is none { vein_gaps } else { outline_gaps }
-  gap = gaps.first_where(past => [-pi / 2.0, pi / 2.0].any(side => {
-    ground.color_at(middle.moved(heading + side, F64(piece.width / 2 + past))) == dye
-  }))
-
-  // An outline runs along whatever its coat was painted on, even in a notch that the glaze closes.
-  is_along = is_beside_edge or match coat {
-    some(outlined) => not is_on_own and ground.color_without(outlined, middle) == dye
-    none => gap is not none
-  }
-
-  Footing {
-    is_on_own,
-    is_hidden,
-    is_beside_edge,
-    is_touching: is_on_own or (gap is some(past) and past <= sliver),
-    edge: if is_along { :along } else if gap is not none { :near } else { :clear },
-    length: u8(whole(start.distance_to(end))),
-  }
-}
-
 // Whether each piece of an outline or a vein is deep. A vein's second arm starts at `fork`.
 fn shade_line(line: [Footing], fork: Size, follows: [Bool]) -> List<Bool> {
   require fork <= line.size, follows.size == line.size
@@ -137,7 +68,7 @@ fn shade_line(line: [Footing], fork: Size, follows: [Bool]) -> List<Bool> {
   // Away from an edge, a piece is deep just if it's on its own color, and it's never left to
   // vanish.
   claim every at, piece in line {
-    follows[at] or piece.is_beside_edge or result[at] == piece.is_on_own
+    follows[at] or piece.edge == :astride or result[at] == piece.is_on_own
   }
 
   claim every at, piece in line {
@@ -184,7 +115,7 @@ fn following(crack: [Footing]) -> List<Bool> {
   var follows = List<Bool>()
   while follows.size < crack.size {
     rest = crack[follows.size..]
-    size = rest.find_where(piece => piece.edge != :along) else rest.size
+    size = rest.find_where(piece => piece.edge is :near | :clear) else rest.size
     follows.grow_by(size, rest[..size].sum(piece => Int(piece.length)) >= long_way)
     if size < rest.size { follows.push(false) }
   }
@@ -199,7 +130,7 @@ fn steadied(line: [Footing]) -> List<Bool> {
 
   // Away from an edge, a piece is deep just if it's on its own color. Even beside one, it's never
   // left to vanish.
-  claim every at, piece in line { piece.is_beside_edge or result[at] == piece.is_on_own }
+  claim every at, piece in line { piece.edge == :astride or result[at] == piece.is_on_own }
   claim every at, piece in line {
     if piece.is_on_own and piece.is_hidden { result[at] }
   }
@@ -226,13 +157,13 @@ fn steadied(line: [Footing]) -> List<Bool> {
 // Whether each piece is in a run that stays beside the edge, for as long as it's on that side.
 fn wavering(line: [Footing]) -> List<Bool> {
   claim result.size == line.size
-  claim every at, piece in line { piece.is_beside_edge or not result[at] }
+  claim every at, piece in line { piece.edge == :astride or not result[at] }
 
   var wavers = List<Bool>()
   while wavers.size < line.size {
     rest = line[wavers.size..]
     size = rest.find_where(piece => piece.is_on_own != rest[0].is_on_own) else rest.size
-    wavers.grow_by(size, rest[..size].all(piece => piece.is_beside_edge))
+    wavers.grow_by(size, rest[..size].all(piece => piece.edge == :astride))
   }
 
   wavers

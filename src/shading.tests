@@ -1,13 +1,14 @@
 import random
 import ./glaze { Coat }
+import ./palette { Color }
 
-// A letter for each piece: O is on its own color and X is off it. In lower case they're beside an
+// A letter for each piece: O is on its own color and X is off it. In lower case they're astride an
 // edge, and h is too, but would be hidden. The answer has D for deep.
 fn shades(letters: Str) -> Text {
   line = letters.char_list().map(letter => Footing {
     is_on_own: letter is 'O' | 'o' | 'h',
     is_hidden: letter is 'O' | 'h',
-    is_beside_edge: letter is 'a'..='z',
+    edge: if letter is 'a'..='z' { :astride } else { :clear },
   })
 
   steadied(line).map(is_deep => if is_deep { "D" } else { "-" }).join("")
@@ -59,7 +60,7 @@ test "a crack that grows both ways along an edge is measured from one tip to the
 }
 
 test "a line that never leaves an edge has one shade" (pieces: List<Footing>) {
-  deep = steadied(pieces.map(piece => Footing { ..piece, is_beside_edge: true }))
+  deep = steadied(pieces.map(piece => Footing { ..piece, edge: :astride }))
   expect deep.all(is_deep => is_deep == deep[0])
 }
 
