@@ -1,17 +1,20 @@
 import random
 import ./glaze { Coat }
-import ./palette { Color }
+
+fn spelled(deep: [Bool]) -> Text {
+  deep.map(is_deep => if is_deep { "D" } else { "-" }).join("")
+}
 
 // A letter for each piece: O is on its own color and X is off it. In lower case they're astride an
 // edge, and h is too, but would be hidden. The answer has D for deep.
 fn shades(letters: Str) -> Text {
-  line = letters.char_list().map(letter => Footing {
+  footings = letters.char_list().map(letter => Footing {
     is_on_own: letter is 'O' | 'o' | 'h',
     is_hidden: letter is 'O' | 'h',
     edge: if letter is 'a'..='z' { :astride } else { :clear },
   })
 
-  steadied(line).map(is_deep => if is_deep { "D" } else { "-" }).join("")
+  spelled(lying_on_own(footings))
 }
 
 test shades {
@@ -30,13 +33,13 @@ test shades {
 // A letter for each piece, which is three pixels long: t touches its own color, a is only along its
 // edge, n is only near it, and X is clear. The answer has D for deep.
 fn shades_beside(letters: Str) -> Text {
-  line = letters.char_list().map(letter => Footing {
+  footings = letters.char_list().map(letter => Footing {
     is_touching: letter == 't',
     edge: if letter == 'X' { :clear } else if letter == 'n' { :near } else { :along },
     length: 30,
   })
 
-  shade_line(line, 0, following(line)).map(is_deep => if is_deep { "D" } else { "-" }).join("")
+  spelled(shade(footings, lying_on_own(footings), Crack { first_arm: footings }.follows_edge()))
 }
 
 test shades_beside {
@@ -51,16 +54,22 @@ test shades_beside {
 }
 
 test "a crack that grows both ways along an edge is measured from one tip to the other" {
-  pieces = [(100, 30), (130, 30), (160, 30), (100, -30), (70, -30), (40, -30)].map(
-    ((x, dx)) => Piece { x, y: 0, dx, dy: 0 }
-  )
-  (along, clear) = (Footing { edge: :along, length: 30 }, Footing { length: 30 })
-  expect followers(pieces, [along, along, clear, along, along, clear])
-    == [true, true, false, true, true, false]
+  var crackle = Crackle()
+  for (x, dx) in [(100, 30), (130, 30), (160, 30), (100, -30), (70, -30), (40, -30)] {
+    expect crackle.add(Piece { x, y: 0, dx, dy: 0 })
+  }
+
+  crackle.rub(:indigo)
+  crack = crack_at(crackle, 0, 6, (piece, _) => Footing {
+    edge: if piece.x is 40 | 160 { :clear } else { :along },
+    length: 30,
+  })
+
+  expect crack.follows_edge() == [true, true, false, true, true, false]
 }
 
 test "a line that never leaves an edge has one shade" (pieces: List<Footing>) {
-  deep = steadied(pieces.map(piece => Footing { ..piece, edge: :astride }))
+  deep = lying_on_own(pieces.map(piece => Footing { ..piece, edge: :astride }))
   expect deep.all(is_deep => is_deep == deep[0])
 }
 
