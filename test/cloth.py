@@ -4,7 +4,8 @@ import collections
 import pathlib
 import random
 
-from viewer import COLORS, GIRTH, Cloth
+from language import COLOR_NAMES, MOTIFS
+from viewer import GIRTH, Cloth
 
 TURNS = 3
 SHOWPIECES = sorted((pathlib.Path(__file__).resolve().parent.parent / "showpieces").glob("*.mugs"))
@@ -31,14 +32,14 @@ def random_script(rng):
 
     lines = [f"shelve {rng.choice(['eggcup', 'cup', 'mug', 'tankard'])} Ann"]
     for _ in range(3):
-        motif = rng.choice(["spots", "fans", "spirals", "leaves", "waves"])
+        motif = rng.choice(MOTIFS)
         lines += [
-            f"paint Ann with {rng.choice([1, 2, 3, 7, 50])} {rng.choice(list(COLORS.values()))}"
+            f"paint Ann with {rng.choice([1, 2, 3, 7, 50])} {rng.choice(COLOR_NAMES)}"
             f" {rng.choice(['thick', 'thick', 'thin'])} {motif}, size {number(1, 200)},"
             f" up {number(0, 100)}, turn {number(0, 100)}"
             + ("" if motif == "waves" else f", tilt {number(0, 360)}"),
             rng.choice(["tap", "open window", "sneeze", f"drop spoon, turn {number(0, 100)}"]),
-            rng.choice(["", f"rub {rng.choice(list(COLORS.values()))}"]),
+            rng.choice(["", f"rub {rng.choice(COLOR_NAMES)}"]),
         ]
     return "\n".join(lines)
 

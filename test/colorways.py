@@ -4,9 +4,8 @@ import collections
 import itertools
 import re
 
-from viewer import COLORS, Cloth
-
-NAMES = list(COLORS.values())
+from language import COLOR_NAMES
+from viewer import Cloth
 
 # Each color is a clay, a glaze and a dye. One coat is clear, and the last cracks are bare.
 SCRIPT = """
@@ -56,7 +55,7 @@ def check(script, turns, options, seed, colorway):
     cloth = Cloth(script, turns, seed, f"{options} --colorway {pairs}")
     assert (cloth.size, cloth.box, cloth.bands) == (plain.size, plain.box, plain.bands)
     assert marks_of(cloth, {}) == marks_of(plain, colorway)
-    assert {mark.color for mark in plain.marks if mark.kind == "crack"} == {"bare", *NAMES}
+    assert {mark.color for mark in plain.marks if mark.kind == "crack"} == {"bare", *COLOR_NAMES}
 
     # The pattern, with its shades, is what changing the script would give. The words stay.
     changed = re.sub("|".join(colorway), lambda word: colorway[word[0]], script)
@@ -69,10 +68,10 @@ def check(script, turns, options, seed, colorway):
 COLORWAYS = [
     {"marigold": "crimson", "crimson": "marigold"},
     {"cream": "indigo", "indigo": "cream", "crimson": "crimson"},
-    dict(zip(NAMES, NAMES[1:] + NAMES[:1])),
-    dict(zip(NAMES, reversed(NAMES))),
+    dict(zip(COLOR_NAMES, COLOR_NAMES[1:] + COLOR_NAMES[:1])),
+    dict(zip(COLOR_NAMES, reversed(COLOR_NAMES))),
     {"indigo": "crimson"},
-    dict.fromkeys(NAMES, "indigo"),
+    dict.fromkeys(COLOR_NAMES, "indigo"),
     {"crimson": "cream", "marigold": "crimson"},
     {"cream": "marigold", "crimson": "indigo"},
 ]

@@ -6,7 +6,8 @@ have the dye of the next rub that names its mug, and keep it.
 """
 import random
 
-from viewer import COLORS, GIRTH, Cloth
+from language import COLOR_NAMES
+from viewer import GIRTH, Cloth
 
 MUGS = ["Ann", "Bo", "Cy"]
 SHELF = """
@@ -19,7 +20,7 @@ MISHAPS = ["tap", "open the window on", "drop a spoon in", "sneeze at"]
 def random_lines(rng):
     """Yields each line, with the dye that it rubs in, if any, and the mugs that get it."""
     for _ in range(12):
-        mugs, dye = rng.sample(MUGS, rng.randrange(3)), rng.choice(list(COLORS.values()))
+        mugs, dye = rng.sample(MUGS, rng.randrange(3)), rng.choice(COLOR_NAMES)
         roll = rng.random()
         if roll < 0.45:
             yield f"rub {dye} into {' and '.join(mugs)}", dye, mugs or MUGS
@@ -73,4 +74,4 @@ for seed in range(6):
         check_on_top(cloth, band, dyes[mug], ages[mug], rng)
         seen.update(dyes[mug].values())
 
-assert seen == {"bare", *COLORS.values()}, seen
+assert seen == {"bare", *COLOR_NAMES}, seen

@@ -6,6 +6,7 @@ A pattern that was cut at the seam would still repeat, so this compares it with 
 import math
 import random
 
+from language import MOTIFS
 from viewer import GIRTH, Cloth
 
 TURNS = 2
@@ -66,6 +67,6 @@ def check_seam_is_nowhere_special(motif, copies):
 for _ in range(12):
     check_spots()
 
-for motif in ("spots", "fans", "spirals", "leaves", "waves"):
+for motif in MOTIFS:
     seen = set().union(*(check_seam_is_nowhere_special(motif, copies) for copies in (1, 1, 3, 7)))
     assert seen == {"indigo", "cream"}, motif

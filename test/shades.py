@@ -1,14 +1,17 @@
 #!/usr/bin/env python3
-"""Checks that a dyed crack shows against the clay or glaze that's beneath it."""
+"""Checks that any dyed crack shows against the color that it lies on, and those that it runs along.
+
+What's asked of an outline as a whole is in shades_of_outlines.py.
+"""
 import itertools
 import math
 import random
 
+from language import COLOR_NAMES, MOTIFS
 from viewer import COLORS, DEEP, GIRTH, Cloth
 
 LEEWAY = 40  # This near a glaze's edge, either shade will do.
-NAMES = list(COLORS.values())
-MOTIFS = ["spots", "fans", "spirals", "leaves", "waves"]
+LONG_WAY = 130  # A crack that's beside an edge for this far is following it, and not crossing it.
 
 AMA = """
 shelve a marigold mug called Ama
@@ -91,46 +94,58 @@ def random_script(rng):
     def coat():
         motif = rng.choice(MOTIFS)
         return (
-            f"paint it with {rng.choice([1, 1, 2, 3, 7, 50])} {rng.choice([*NAMES, 'clear'])}"
+            f"paint it with {rng.choice([1, 1, 2, 3, 7, 50])} {rng.choice([*COLOR_NAMES, 'clear'])}"
             f" {rng.choice(['thick', 'thin'])} {motif}, size {rng.choice([5, 30, 60, 90, 200])},"
             f" up {rng.randint(0, 100)}, turn {rng.randint(0, 100)}"
             + ("" if motif == "waves" else f", tilt {rng.randint(0, 360)}")
         )
 
-    lines = [f"shelve {rng.choice(NAMES)} {rng.choice(['eggcup', 'cup', 'mug', 'tankard'])} Ann"]
+    lines = [f"shelve {rng.choice(COLOR_NAMES)} {rng.choice(['eggcup', 'cup', 'mug', 'tankard'])} Ann"]
     for _ in range(3):
         mishap = rng.choice(["tap", "open window", "sneeze", "drop spoon"])
-        lines += [coat(), mishap, f"rub {rng.choice(NAMES)}"]
+        lines += [coat(), mishap, f"rub {rng.choice(COLOR_NAMES)}"]
     return "\n".join([*lines, coat()])
 
 
-def check_outline(script, seed):
-    """The cracks round the edge of the script's one thick coat are all in one shade."""
-    cloth = Cloth(script, 1, seed)
-    cracks = cloth.marks_in(cloth.bands[0], "crack")
-    boldest = max(mark.width for mark in cracks)
-    [is_deep] = {mark.ink.is_deep for mark in cracks if mark.width == boldest}
-    return is_deep
+def check_no_crack_merges(script, seed, options):
+    """No crack runs on in the plain shade with that very color beside it."""
+    cloth = Cloth(script, 3, seed, options)
+    for mark in cloth.dyed_cracks():
+        if mark.ink.is_deep:
+            continue
+        merged = 0
+        for piece in mark.segments():
+            merged = merged + math.dist(*piece) if cloth.touches_own(mark, piece) else 0
+            assert merged < LONG_WAY, (script, seed, options, piece)
 
 
-def check_outlines(motif, seed):
-    print(motif, seed, flush=True)
-    coat = f"4 {motif}, size 60, turn 50"
-    for chill in ("", "repeat 4 { tap }; rub cream"):
-        # A coat that goes on a cooler mug has a finer outline.
-        script = f"shelve indigo cup Ann; {chill}; paint it with crimson {coat}; tap; rub "
-        assert check_outline(script + "crimson", seed)
-        assert check_outline(script + "indigo", seed)
-        assert not check_outline(script + "marigold", seed)
+def script_with_twin_coats(rng):
+    """Each coat has a twin of nearly its size, so that cracks in one run along the other's edge."""
+    lines = [f"shelve {rng.choice(COLOR_NAMES)} {rng.choice(['eggcup', 'cup'])} Ann"]
+    for _ in range(2):
+        coat = f"{rng.choice([1, 2, 3, 6])} {rng.choice(MOTIFS)}, turn {rng.randint(0, 100)}"
+        size = rng.choice([rng.randint(12, 40), rng.randint(40, 110)])
+        lines += [
+            f"paint it with {rng.choice([*COLOR_NAMES, 'clear'])} {coat}, size {size}",
+            rng.choice(["tap", "open window", "drop spoon", "repeat 3 { tap }"]),
+            f"rub {rng.choice(COLOR_NAMES)}",
+            f"paint it with thin {rng.choice(COLOR_NAMES)} {coat}, size {size + rng.randint(-11, 11)}",
+        ]
+    return "\n".join(lines)
 
-    # Here another coat's edge runs along the outline, a little further in each time. A spiral
-    # that's much smaller leaves one side of the arm and covers the other, which needs both shades.
-    for size in range(59 if motif == "spirals" else 57, 61):
-        check_outline(
-            f"shelve indigo cup Ann; paint it with clear {coat}; tap; rub crimson\n"
-            f"paint it with crimson {coat.replace('60', str(size))}",
-            seed,
-        )
+
+def check_crossings(seed):
+    """Where a crack only crosses an edge, its shade changes at the edge."""
+    script = "shelve Ann; open the window; sneeze; rub indigo; paint it with an indigo spot"
+    cloth, crossings = Cloth(script, 3, seed), 0
+    center = 1.5 * GIRTH, cloth.bands[0].top + 1300
+    for mark in cloth.dyed_cracks():
+        for piece in mark.segments():
+            near, far = sorted(math.dist(center, end) - 1046 for end in piece)  # Past the edge.
+            if 12 < near < 60 and far - near > 0.8 * math.dist(*piece) > 20:
+                assert not mark.ink.is_deep, (seed, piece)
+                crossings += 1
+    return crossings
 
 
 check_ama()
@@ -139,15 +154,19 @@ check_palette()
 seen = set()
 for seed in range(24):
     seen |= check_shades(random_script(random.Random(seed)), seed)
-assert seen == set(itertools.product(NAMES, [False, True])), seen
+assert seen == set(itertools.product(COLOR_NAMES, [False, True])), seen
 
 # A colorway can print a crack and its ground alike, though the script has them differ.
-for seed, (named, printed) in enumerate(itertools.permutations(NAMES, 2)):
+for seed, (named, printed) in enumerate(itertools.permutations(COLOR_NAMES, 2)):
     check_shades(random_script(random.Random(seed)), seed, f"--colorway {named}={printed}")
 assert check_shades(AMA, 1, "--colorway marigold=indigo,crimson=indigo") == {("indigo", True)}
 
 # These waves have narrow gaps between their slopes, which close up as the glaze spreads.
 check_shades("shelve cup Ann; tap; sneeze; rub indigo; paint it with 50 indigo waves, size 200", 1)
 
-for motif, seed in itertools.product(MOTIFS, range(4)):
-    check_outlines(motif, seed)
+for seed in [*range(24), 191]:  # In the last, that color is a thread under half a pixel wide.
+    rng = random.Random(seed)
+    options = "--colorway {}={}".format(*rng.sample(COLOR_NAMES, 2)) if seed % 2 else ""
+    check_no_crack_merges(script_with_twin_coats(rng), seed, options)
+
+assert sum(map(check_crossings, range(4))) > 20

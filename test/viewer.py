@@ -145,6 +145,20 @@ class Cloth:
     def marks_in(self, band, kind):
         return [mark for mark in self.marks if mark.clip == band and mark.kind == kind]
 
+    def dyed_cracks(self):
+        """Those of the first band's second turn. With three turns, there's cloth on both sides."""
+        cracks = self.marks_in(self.bands[0], "crack")
+        return [m for m in cracks if m.color != "bare" and GIRTH <= m.points[0][0] < 2 * GIRTH]
+
+    def touches_own(self, mark, piece):
+        """Whether a crack's own color comes right up to either side of this piece of it."""
+        (ax, ay), (bx, by) = piece
+        band, reach = mark.clip, mark.width / 2 / math.dist(*piece)
+        x, y = (ax + bx) / 2, (ay + by) / 2
+        sides = [(x + way * (by - ay), y - way * (bx - ax)) for way in (reach, -reach)]
+        grounds = (self.ground(x, y) for x, y in sides if band.top <= y < self.foot(band))
+        return any(ground.name == mark.color for ground in grounds)
+
     def foot(self, band):
         """Where the band ends, though it runs on under the next, which has to be there."""
         return self.bands[self.bands.index(band) + 1].top
