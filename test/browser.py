@@ -1,12 +1,11 @@
 #!/usr/bin/env python3
 """Has Chromium show tiles and cloths with their joins between two pixels, and looks for hairlines."""
 import os
-import pathlib
-import shutil
 import struct
 import subprocess
-import sys
 import zlib
+
+import chromium
 
 SIDE = 600
 INDIGO = bytes.fromhex("1b2563")
@@ -18,10 +17,6 @@ paint all with 4 indigo spots, size 200
 """
 CUP = "shelve a cream cup called Pip; paint Pip with 4 indigo spots, size 150"
 ROLLS = "roll Ann; roll Ann, upturned; roll Bo, mirrored, turn 100; roll Ann, turn 37, mirrored"
-
-if not shutil.which("chromium"):
-    pathlib.Path(os.environ["SKIP_FILE"]).write_text("Chromium isn't installed")
-    sys.exit()
 
 
 def paeth(left, above, corner):
@@ -52,15 +47,10 @@ def check_all_indigo(script, options, body):
     print(options, body[:60], flush=True)
     command = [os.environ["PROGRAM"], "-", "-o", "shown.svg", *options.split()]
     subprocess.run(command, input=script.encode(), check=True)
-    page = pathlib.Path("page.html").resolve()
-    page.write_text(f'<body style="margin:0; background:white; line-height:0; white-space:nowrap">{body}')
-    flags = f"--headless --no-sandbox --disable-gpu --hide-scrollbars --window-size={SIDE},{SIDE}"
-    command = ["chromium", *flags.split(), f"--user-data-dir={page.parent}/profile"]
-    command += [f"--screenshot={page.parent}/page.png", page.as_uri()]
-    subprocess.run(command, capture_output=True, check=True, timeout=120)
+    page = f'<body style="margin:0; background:white; line-height:0; white-space:nowrap">{body}'
 
     # The window's frame takes some of its height, so the lowest rows aren't the page's.
-    rows = list(rows_of(pathlib.Path("page.png").read_bytes()))[:400]
+    rows = list(rows_of(chromium.screenshot(page, SIDE)))[:400]
 
     # Blending one spot's edge over the next rounds down, so only a lighter pixel is a flaw.
     assert sum(row.count(INDIGO) for row in rows) > len(rows) * SIDE * 0.8

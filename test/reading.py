@@ -4,20 +4,12 @@ import collections
 import html
 import itertools
 import json
-import os
-import pathlib
 import random
 import re
-import shutil
-import subprocess
-import sys
 import unicodedata
 
+import chromium
 from viewer import Cloth
-
-if not shutil.which("chromium"):
-    pathlib.Path(os.environ["SKIP_FILE"]).write_text("Chromium isn't installed")
-    sys.exit()
 
 Letter = collections.namedtuple("Letter", "char left right")
 
@@ -34,11 +26,8 @@ document.querySelector("pre").textContent =
 
 def lay_out(cloths):
     """The top and bottom selvage of each cloth, as lines of the letters that can be seen."""
-    page = pathlib.Path("page.html").resolve()
-    page.write_bytes(b'<meta charset="utf-8"><body>' + b"".join(c.svg for c in cloths) + MEASURE.encode())
-    command = ["chromium", "--headless", "--no-sandbox", "--disable-gpu", "--dump-dom"]
-    command += [f"--user-data-dir={page.parent}/profile", page.as_uri()]
-    dom = subprocess.run(command, capture_output=True, check=True, timeout=120).stdout.decode()
+    svgs = "".join(cloth.svg.decode() for cloth in cloths)
+    dom = chromium.dom(f'<meta charset="utf-8"><body>{svgs}{MEASURE}')
 
     def seen(line):
         return [Letter(*each) for each in line if unicodedata.category(each[0]) != "Cf"]
