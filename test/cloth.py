@@ -98,8 +98,9 @@ def check_turns(cloth, band):
     assert all(turn == turns[0] for turn in turns), "the turns differ"
 
 
-def check_cloth(cloth, mugs, cracks_per_seam, rolls=0):
-    for band in cloth.bands[:rolls or mugs]:
+def check_cloth(cloth, band_count, cracks_per_seam):
+    """`band_count` is how many bands the repeat has. The rest are those again."""
+    for band in cloth.bands[:band_count]:
         cracks = cracks_of(cloth, band)
         check_no_crossing(cracks)
         check_seams(cracks, cracks_per_seam)
@@ -112,16 +113,16 @@ for seed in (1, 2):
     assert cloth.title == "<Seams> & \u8336"
     assert len(cloth.bands) == 3
     assert all(len(cracks_of(cloth, band)) > 1000 * TURNS for band in cloth.bands)
-    check_cloth(cloth, 3, cracks_per_seam=3)
+    check_cloth(cloth, band_count=3, cracks_per_seam=3)
 
 assert SHOWPIECES
 for path in SHOWPIECES:
     print(path.name)
     script = path.read_text()
-    mugs, rolls = script.count("\nshelve "), script.count("\nroll ")
-    check_cloth(Cloth(script, TURNS), mugs, cracks_per_seam=0, rolls=rolls)
+    band_count = script.count("\nroll ") or script.count("\nshelve ")
+    check_cloth(Cloth(script, TURNS), band_count, cracks_per_seam=0)
 
 for seed in range(16):
     script = random_script(random.Random(seed))
     print(script)
-    check_cloth(Cloth(script, TURNS, seed), 1, cracks_per_seam=0)
+    check_cloth(Cloth(script, TURNS, seed), band_count=1, cracks_per_seam=0)
