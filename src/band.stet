@@ -32,7 +32,7 @@ pub fn draw(mug: Mug, place: Int, turns: Turns) -> Html {
   "<g id=\"mug{place}\">\n{stamp_layers(mug, place, turns + 1, clay)}\n</g>\n"
 }
 
-// Poses a mug's uncut drawing, and prints the first `depth` of it from `top` down.
+// Poses the drawing that `draw` made of a mug, and prints the first `depth` of it from `top` down.
 //
 // The opacity is too close to 1 to change a color, but has a viewer finish the drawing before it
 // cuts it. Otherwise each layer's edge is softened by itself, and the clay shows as a hairline

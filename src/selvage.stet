@@ -12,8 +12,6 @@ const margin = 240
 const title_size = 190
 const story_size = 125
 
-pub fn no_strip() -> Strip { Strip { drawing: "", width: 0 } }
-
 // The maker's mark, after a test dot of each dye.
 pub fn top(label: Label, length: Int) -> Strip {
   var dots = List<Html>(), x = margin
