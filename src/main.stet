@@ -3,7 +3,7 @@ import cli
 import io
 import ./band { Turns }
 import ./colorway { Colorway, as_written }
-import ./format { Format, Girth, Width, default_turns }
+import ./format { Format, GirthMm, WidthMm, default_turns }
 import ./potter
 import ./script { Seed }
 import ./studio
@@ -15,8 +15,8 @@ data Options {
   seed: Seed?,             // use this seed in place of the script's
   turns: Turns?,           // how many times each mug rolls along the cloth, or else 4
   tile: Bool,              // print the repeat just once, one turn long, with no selvage
-  girth: Girth?,           // one turn's real length, in millimeters
-  width: Width?,           // the pattern's width between the selvages, in millimeters
+  girth: GirthMm?,         // one turn's real length, in millimeters
+  width: WidthMm?,         // the pattern's width between the selvages, in millimeters
   measure: Bool,           // print the repeat's bands and size in place of the SVG
 
   // print each pair's left color as its right, so marigold=crimson,crimson=marigold swaps those
@@ -40,7 +40,7 @@ Options is cli.Cli {
 
 fn Options.format(self) -> Format {
   turns = if @tile { 1 } else { @turns else default_turns }
-  Format { turns, is_tile: @tile, girth: @girth, width: @width }
+  Format { turns, is_tile: @tile, girth_mm: @girth, width_mm: @width }
 }
 
 // All that the command is going to print or save.
