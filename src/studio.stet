@@ -129,16 +129,17 @@ fn Studio.obey(edit self, order: Order, it: Place?) {
   // Work can't pile up faster than it's counted.
   claim @agenda.size + @traps.size - @steps <= old @agenda.size + old @traps.size - old @steps
 
+  mug_count = @shelf.slots.size
   match order.deed {
     :shelve(name, vessel, clay) => @shelf.add(name, vessel, clay)
-    :paint(coat, targets) => for target in targets {
-      (first, end) = @span(target, it)
-      for place in first..end { @paint(coat, place, order.spot) }
-    }
-    :roll(pose, targets) => for target in targets {
-      (first, end) = @span(target, it)
-      for place in first..end { @roll(Band { place, pose }, order.spot) }
-    }
+
+    // These two have limits of their own, so they count each mug's step as they come to it. If
+    // `count_places` counted them all first, the steps could run out at a later mug, and hide the
+    // coat or the band too many that an earlier one got.
+    :paint(coat, targets) =>
+      for_each_place(targets, it, mug_count, place => @paint(coat, place, order.spot))
+    :roll(pose, targets) =>
+      for_each_place(targets, it, mug_count, place => @roll(Band { place, pose }, order.spot))
     :act(action, targets) => @act(action, @count_places(targets, it))
     :repeat(0, _) => @count_step()
     :repeat(rounds, block) => @start_round(Task { block, it, rounds })
@@ -146,22 +147,26 @@ fn Studio.obey(edit self, order: Order, it: Place?) {
       @traps.push(Trap { place, block })
     }
     :cause(name, block, target) => {
-      (first, end) = @span(target, it)
+      (first, end) = span(target, it, mug_count)
       @start_round(Task { block, it: first, rounds: end - first, mishap: name })
     }
   }
 }
 
 // The place of the first mug that a target means, and the one after the last.
-fn Studio.span(self, target: Target, it: Place?) -> (Place, Place) {
+fn span(target: Target, it: Place?, mug_count: Size) -> (Place, Place) {
   match target {
     :mug(place) => (place, place + 1)
-    :it => if it is some(place) {
-      (place, place + 1)
-    } else {
-      (@shelf.slots.size - 1, @shelf.slots.size)
-    }
-    :all => (0, @shelf.slots.size)
+    :it => if it is some(place) { (place, place + 1) } else { (mug_count - 1, mug_count) }
+    :all => (0, mug_count)
+  }
+}
+
+// Visits the mugs that a sentence names, in order.
+fn for_each_place<E>(targets: [Target], it: Place?, mug_count: Size, visit: fn(Place) fails E) {
+  for target in targets {
+    (first, end) = span(target, it, mug_count)
+    for place in first..end { visit(place) }
   }
 }
 
@@ -171,13 +176,10 @@ fn Studio.count_places(edit self, targets: [Target], it: Place?) -> List<Place> 
   claim if succeeds { @steps == old @steps + result.size }
 
   var places = List<Place>()
-  for target in targets {
-    (first, end) = @span(target, it)
-    for place in first..end {
-      @count_step()
-      places.push(place)
-    }
-  }
+  for_each_place(targets, it, @shelf.slots.size, place => {
+    @count_step()
+    places.push(place)
+  })
 
   places
 }
