@@ -11,7 +11,7 @@ import ./limits { max_bands, max_coats, max_steps }
 import ./measure
 import ./mug
 import ./potter { Complaint, Spot }
-import ./script { Action, Block, Order, Script, Seed }
+import ./script { Action, Block, Order, Seed }
 import ./selvage { Label }
 import ./shelf { Link, Mishap, Place, Shelf, has_cracked }
 
@@ -19,7 +19,7 @@ const default_seed = 1
 const default_title = "Cloth from Cracking Mugs"
 
 // Returns the SVG. It can reach no clock, file or source of chance, so only its arguments decide
-// what the cloth looks like. A seed that's given here overrides the script's.
+// what the cloth looks like.
 pub fn print_cloth(
   source: [u8],
   seed: Seed?,
@@ -31,22 +31,15 @@ pub fn print_cloth(
   claim never uses crackle.Crackle.rub except [Studio.act]
   claim never uses crackle.Crackle.recolor except [mug.Mug.in_colorway]
 
-  parsed = script.parse(source)
-  studio = perform(parsed, seed else parsed.seed else default_seed)
-  label = Label {
-    title: parsed.title else default_title,
-    seed: studio.shelf.seed,
-    story: studio.story(),
-  }
-
+  studio = perform(source, seed)
+  label = Label { title: studio.title, seed: studio.shelf.seed, story: studio.story() }
   mugs = studio.shelf.slots.map(slot => slot.mug.in_colorway(colorway))
   cloth.unroll(mugs, studio.rolled, label, format)
 }
 
 // Returns the repeat's bands and size. The script is still performed, since a trap may roll a band.
 pub fn measure_repeat(source: [u8], seed: Seed?, format: Format) -> Text uses nothing {
-  parsed = script.parse(source)
-  studio = perform(parsed, seed else parsed.seed else default_seed)
+  studio = perform(source, seed)
   measure.report(studio.shelf.slots, studio.rolled, format)
 }
 
@@ -64,6 +57,7 @@ data Trap { place: Place, block: Block }
 
 // The agenda is a stack, so its last task is the one to get on with.
 type Studio {
+  title: Text,
   shelf: Shelf,
   chronicle: Chronicle,
   agenda: List<Task> = [],
@@ -75,8 +69,15 @@ type Studio {
 type Steps = Int where 0 <= it <= max_steps
 type OutOfSteps {}
 
-fn perform(parsed: Script, seed: Seed) -> Studio {
-  var studio = Studio { shelf: Shelf { seed }, chronicle: Chronicle() }
+// Reads a script and obeys it. A seed that's given here overrides the script's.
+fn perform(source: [u8], seed: Seed?) -> Studio {
+  parsed = script.parse(source)
+  var studio = Studio {
+    title: parsed.title else default_title,
+    shelf: Shelf { seed: seed else parsed.seed else default_seed },
+    chronicle: Chronicle(),
+  }
+
   for order in parsed.blocks[parsed.blocks.size - 1] {
     studio.see_through(order, parsed.blocks) catch OutOfSteps {} {
       fail Complaint { spot: order.spot, trouble: :too_many_steps }

@@ -6,7 +6,7 @@ import ./potter { Trouble }
 
 const three_cups = "shelve eggcup Ann; shelve eggcup Bo; shelve eggcup Cy; paint all with 4 spots\n"
 
-fn after(lines: Str) -> Studio { perform(script.parse(three_cups + lines), 1) }
+fn after(lines: Str) -> Studio { perform(three_cups + lines, 1) }
 
 // The dyes in one mug, from its oldest cracks to its newest.
 fn Studio.dyes(self, place: Place) -> List<Color?> {
@@ -94,7 +94,7 @@ test "a trap waits while its mug holds, and is never sprung by a cold one" {
     when Cy cracks \{ rub indigo }
     tap Cy
     """
-  expect perform(script.parse(source), 1).story() == [
+  expect perform(source, 1).story() == [
     "[1] Somebody tapped Ann → the ping startled Bo, 2 times over.",
     "[2] Somebody tapped Ann → the ping startled Bo, who held.",
     "[3] Somebody tapped Ann → the ping startled Bo.",
@@ -195,8 +195,7 @@ const showpieces: [(Str, [u8])] = embed "../showpieces/"
 
 test "every showpiece prints, with cracks on every mug and dye in every crack" {
   expect showpieces.size == 6
-  parsed = script.parse(showpieces[each(0..6)].1)
-  for slot in perform(parsed, parsed.seed else default_seed).shelf.slots {
+  for slot in perform(showpieces[each(0..6)].1, none).shelf.slots {
     crackle = slot.mug.crackle
     expect crackle.pieces.size > 100 and crackle.dye(crackle.pieces.size - 1) is not none
   }
