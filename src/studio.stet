@@ -44,13 +44,10 @@ pub fn measure_repeat(source: [u8], seed: Seed?, format: Format) -> Text uses no
 }
 
 // A block that's under way. `it` is the mug that a named mishap or a trap is happening to.
-data Task {
-  block: Block,
-  it: Place?,
-  rounds: Int = 1,
-  next: Size = 0,
-  mishap: Text? = none,  // A named mishap is announced in each round, and moves on to the next mug.
-}
+data Task { block: Block, it: Place?, next: Size = 0, sequel: Sequel = :nothing }
+
+// What's still to come when a task gets to the end of its block.
+type Sequel = nothing | more_rounds(rounds: Int) | more_mugs(mishap: Text, first: Place, end: Place)
 
 // A block that's waiting for a mug to crack.
 data Trap { place: Place, block: Block }
@@ -91,23 +88,32 @@ fn perform(source: [u8], seed: Seed?) -> Studio {
 fn Studio.see_through(edit self, order: Order, blocks: [List<Order>]) {
   @obey(order, none)
   while @agenda.pop() is some(task) {
-    if task.next == 0 and task.mishap is some(name) and task.it is some(place) {
-      @chronicle.record(:named_mishap(name, place))
-    }
-
     if blocks[task.block].get(task.next) is some(inner) {
       @agenda.push(Task { ..task, next: task.next + 1 })
       @obey(inner, task.it)
-    } else if task.rounds > 1 {
-      it = if task.mishap is none { task.it } else { task.it.map(place => place + 1) }
-      @start_round(Task { ..task, it, rounds: task.rounds - 1, next: 0 })
+    } else {
+      match task.sequel {
+        :nothing => {}
+        :more_rounds(rounds) => @start_repeat(task.block, task.it, rounds)
+        :more_mugs(name, first, end) => @start_mishap(task.block, name, first, end)
+      }
     }
   }
 }
 
-fn Studio.start_round(edit self, take task: Task) {
+// Starts the first of this many rounds.
+fn Studio.start_repeat(edit self, block: Block, it: Place?, rounds: Int) {
   @count_step()
-  @agenda.push(task)
+  sequel: Sequel = if rounds > 1 { :more_rounds(rounds - 1) } else { :nothing }
+  @agenda.push(Task { block, it, sequel })
+}
+
+// Starts a named mishap at the mug in place `first`. Those after it, up to `end`, wait their turn.
+fn Studio.start_mishap(edit self, block: Block, name: Str, first: Place, end: Place) {
+  @count_step()
+  @chronicle.record(:named_mishap(name, first))
+  sequel: Sequel = if first + 1 < end { :more_mugs(name, first + 1, end) } else { :nothing }
+  @agenda.push(Task { block, it: first, sequel })
 }
 
 fn Studio.count_step(edit self) {
@@ -143,13 +149,13 @@ fn Studio.obey(edit self, order: Order, it: Place?) {
       for_each_place(targets, it, mug_count, place => @roll(Band { place, pose }, order.spot))
     :act(action, targets) => @act(action, @count_places(targets, it))
     :repeat(0, _) => @count_step()
-    :repeat(rounds, block) => @start_round(Task { block, it, rounds })
+    :repeat(rounds, block) => @start_repeat(block, it, rounds)
     :when(block, targets) => for place in @count_places(targets, it) {
       @traps.push(Trap { place, block })
     }
     :cause(name, block, target) => {
       (first, end) = span(target, it, mug_count)
-      @start_round(Task { block, it: first, rounds: end - first, mishap: name })
+      @start_mishap(block, name, first, end)
     }
   }
 }
