@@ -8,7 +8,7 @@ import ./glaze { Coat }
 import ./layout { Band, Pose }
 import ./mug { Aim, Blow, Heat, Mug }
 import ./palette { Color }
-import ./potter
+import ./potter { complaint_from }
 import ./selvage { Label }
 import ./studio
 
@@ -256,13 +256,10 @@ fn expect_same_outcome(seed: Int, oops: [Line], lines: [Line]) {
     """
   var model = Model(seed, oops)
   model.perform_script(lines) catch refusal {
-    _ = studio.print_cloth(source, none, Format { turns: 1 }) catch complaint {
-      expect complaint.spot.line == refusal.line
-      expect potter.explain(complaint, "x", source).contains(refusal.limit)
-      return
-    }
-
-    panic("the script was accepted")
+    complaint = complaint_from(() => studio.print_cloth(source, none, Format { turns: 1 }))
+    expect complaint.spot.line == refusal.line
+    expect potter.explain(complaint, "x", source).contains(refusal.limit)
+    return
   }
 
   label = Label { title: "Tea", seed, story: model.numbered_story() }

@@ -1,4 +1,4 @@
-import ./potter { Trouble }
+import ./potter { Trouble, complaint_from }
 
 const shelved = "shelve Otto\nshelve Pip\n"
 
@@ -113,14 +113,10 @@ test "the potter's advice fits the fault" {
     ("mishap oops \{}; oops indigo", "with 'indigo' here? Just tell me which mugs."),
   )
   source = shelved + line
-  _ = parse(source) catch complaint {
-    explanation = potter.explain(complaint, "x", source).lines().map(part => "{part}")
-    expect explanation[0].starts_with("x:3:") and explanation[1] == "    {line}"
-    expect explanation[3].contains(advice)
-    return
-  }
-
-  panic("the script was accepted")
+  complaint = complaint_from(() => parse(source))
+  explanation = potter.explain(complaint, "x", source).lines().map(part => "{part}")
+  expect explanation[0].starts_with("x:3:") and explanation[1] == "    {line}"
+  expect explanation[3].contains(advice)
 }
 
 test "a script is read and explained alike, whatever ends its lines" {
@@ -129,13 +125,9 @@ test "a script is read and explained alike, whatever ends its lines" {
   expect parse(source.replace("\n", line_break)) == parse(source)
 
   faulty = (source + "tap Oto\ntap\n").replace("\n", line_break)
-  _ = parse(faulty) catch complaint {
-    explanation = potter.explain(complaint, "x", faulty)
-    expect explanation.starts_with("x:6:5:") and explanation.contains("\n    tap Oto\n        ^\n")
-    return
-  }
-
-  panic("the script was accepted")
+  complaint = complaint_from(() => parse(faulty))
+  explanation = potter.explain(complaint, "x", faulty)
+  expect explanation.starts_with("x:6:5:") and explanation.contains("\n    tap Oto\n        ^\n")
 }
 
 test "a filler can come between a setting and its number" {
@@ -160,13 +152,9 @@ test "a filler changes nothing, anywhere between a verb and its last word" {
 
 test "the potter gives a range that the refused number is really outside" {
   source = shelved + each("seed", "repeat", "paint it with spots, size") + " 18446744073709551615"
-  _ = parse(source) catch complaint {
-    :bad_number(_, low, high) = complaint.trouble else panic("it was refused for something else")
-    expect potter.explain(complaint, "x", source).contains("from {low} to {high}.")
-    return
-  }
-
-  panic("the script was accepted")
+  complaint = complaint_from(() => parse(source))
+  :bad_number(_, low, high) = complaint.trouble else panic("it was refused for something else")
+  expect potter.explain(complaint, "x", source).contains("from {low} to {high}.")
 }
 
 test "a name may have 40 characters, however many bytes they take or fold into" {
@@ -198,11 +186,7 @@ test "a title is kept whole if it's in straight quotes, and is otherwise refused
   expect parse("{shelved}title \"{title}\"").title == title
 
   source = "{shelved}title {each(title, "“{title}”", "\"{title}”", "“{title}\"")}"
-  _ = parse(source) catch complaint {
-    expect complaint.spot.line == 3
-    expect potter.explain(complaint, "x", source).contains("straight quotes")
-    return
-  }
-
-  panic("the script was accepted")
+  complaint = complaint_from(() => parse(source))
+  expect complaint.spot.line == 3
+  expect potter.explain(complaint, "x", source).contains("straight quotes")
 }

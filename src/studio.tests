@@ -2,7 +2,7 @@ import codec
 import sha256
 import ./band { Turns }
 import ./palette { Color }
-import ./potter { Trouble }
+import ./potter { Trouble, complaint_from }
 
 const three_cups = "shelve eggcup Ann; shelve eggcup Bo; shelve eggcup Cy; paint all with 4 spots\n"
 
@@ -159,12 +159,8 @@ test "the 201st band ranks with the 51st coat, and steps come first on a tie" {
     ("repeat 200 \{ roll Bo }; repeat 99595 \{ }\nrepeat 1 \{\nroll all }", 4, :too_many_bands),
     ("repeat 200 \{ roll Bo }; repeat 99596 \{ }\nrepeat 1 \{\nroll all }", 3, :too_many_steps),
   )
-  _ = after(lines) catch Complaint(complaint) {
-    expect (complaint.spot.line, complaint.trouble) == (line, trouble)
-    return
-  }
-
-  panic("the script was accepted")
+  complaint = complaint_from(() => after(lines))
+  expect (complaint.spot.line, complaint.trouble) == (line, trouble)
 }
 
 test "the title, the seed and the story reach the cloth" {
