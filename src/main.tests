@@ -151,41 +151,12 @@ test "a tile has its title, the seed that was used and the story, and only the r
   })
 }
 
+const plain_cloth: Str = embed "command/golden/plain-cloth.svg"
+
 test "a cloth with no roll and no options is made of the same bands as any other" with scenarios {
   input = "shelve a cream tankard called Otto\nshelve a crimson eggcup called Pip\n"
-  stdout = """
-    <svg xmlns="http://www.w3.org/2000/svg" width="800" height="1058" viewBox="0 0 8000 10580" stroke-linecap="round" stroke-linejoin="round">
-    <title>Cloth from Cracking Mugs</title>
-    <defs>
-    <g id="mug0">
-    <defs></defs>
-    <rect x="-40" y="-40" width="12080" height="4080" fill="#f8eed6"/>
-
-    </g>
-    <g id="mug1">
-    <defs></defs>
-    <rect x="-40" y="-40" width="12080" height="780" fill="#b8172f"/>
-
-    </g>
-    </defs>
-    <svg y="770" width="8000" height="4040"><use href="#mug0" transform="matrix(1 0 0 1 -4000 0)" opacity="0.999"/></svg>
-    <svg y="4770" width="8000" height="740"><use href="#mug1" transform="matrix(1 0 0 1 -4000 0)" opacity="0.999"/></svg>
-    <svg y="5470" width="8000" height="4040"><use href="#mug0" transform="matrix(1 0 0 1 -4000 0)" opacity="0.999"/></svg>
-    <svg y="9470" width="8000" height="740"><use href="#mug1" transform="matrix(1 0 0 1 -4000 0)" opacity="0.999"/></svg>
-    <g><rect width="8000" height="770" fill="#f8eed6"/><circle cx="320" cy="250" r="80" fill="#1b2563"/><circle cx="530" cy="250" r="80" fill="#f5a915"/><circle cx="740" cy="250" r="80" fill="#b8172f"/>
-    <g font-family="DejaVu Sans Mono, Menlo, Consolas, monospace" font-size="190" font-weight="bold" fill="#1b2563">
-    <text x="930" y="316">CLOTH FROM CRACKING MUGS · GUARANTEED REAL ACCIDENTS ·</text>
-    <text x="930" y="582">SEED 1</text>
-    </g></g>
-    <g transform="translate(0 10170)"><rect width="8000" height="410" fill="#f8eed6"/>
-    <g font-family="DejaVu Sans Mono, Menlo, Consolas, monospace" font-size="125" font-weight="bold" fill="#1b2563">
-    <text x="240" y="225">Nothing went wrong. The potter is suspicious.</text>
-    </g></g>
-    </svg>
-
-    """
   with_tool(() => {
-    expect run_command("- --turns 2", input: input) == CommandResult { stdout }
+    expect run_command("- --turns 2", input: input) == CommandResult { stdout: plain_cloth }
   })
 }
 
@@ -287,40 +258,17 @@ const three_clays = """
   shelve an indigo eggcup called Hem
   """
 
+const swapped_tile: Str = embed "command/golden/swapped-tile.svg"
+
 test "a colorway's pairs apply all at once" with scenarios {
-  stdout = """
-    <svg xmlns="http://www.w3.org/2000/svg" width="400" height="290" viewBox="0 0 4000 2900" preserveAspectRatio="none" stroke-linecap="round" stroke-linejoin="round">
-    <title>Cloth from Cracking Mugs</title>
-    <desc>Seed 1. Nothing went wrong. The potter is suspicious.</desc>
-    <defs>
-    <g id="mug0">
-    <defs></defs>
-    <rect x="-40" y="-40" width="8080" height="1580" fill="#b8172f"/>
-
-    </g>
-    <g id="mug1">
-    <defs></defs>
-    <rect x="-40" y="-40" width="8080" height="780" fill="#f5a915"/>
-
-    </g>
-    <g id="mug2">
-    <defs></defs>
-    <rect x="-40" y="-40" width="8080" height="780" fill="#1b2563"/>
-
-    </g>
-    </defs>
-    <svg y="0" width="4000" height="1540"><use href="#mug0" transform="matrix(1 0 0 1 -4000 0)" opacity="0.999"/></svg>
-    <svg y="1500" width="4000" height="740"><use href="#mug1" transform="matrix(1 0 0 1 -4000 0)" opacity="0.999"/></svg>
-    <svg y="2200" width="4000" height="700"><use href="#mug2" transform="matrix(1 0 0 1 -4000 0)" opacity="0.999"/></svg>
-    </svg>
-
-    """
   pairs = each("marigold=crimson,crimson=marigold", "crimson=marigold,marigold=crimson")
   with_tool(() => {
     expect run_command("- --tile --colorway {pairs}", input: three_clays)
-      == CommandResult { stdout }
+      == CommandResult { stdout: swapped_tile }
   })
 }
+
+const recolored_bolt: Str = embed "command/golden/recolored-bolt.svg"
 
 test "a clear or plain mug counts as cream, and the selvages keep their colors and words"
     with scenarios {
@@ -331,45 +279,9 @@ test "a clear or plain mug counts as cream, and the selvages keep their colors a
     shelve an indigo eggcup called Hem
     rub cream
     """
-  stdout = """
-    <svg xmlns="http://www.w3.org/2000/svg" width="100mm" height="129.5mm" viewBox="0 0 4000 5180" stroke-linecap="round" stroke-linejoin="round">
-    <title>Plain</title>
-    <defs>
-    <g id="mug0">
-    <defs></defs>
-    <rect x="-40" y="-40" width="8080" height="1580" fill="#f5a915"/>
-
-    </g>
-    <g id="mug1">
-    <defs></defs>
-    <rect x="-40" y="-40" width="8080" height="780" fill="#f5a915"/>
-
-    </g>
-    <g id="mug2">
-    <defs></defs>
-    <rect x="-40" y="-40" width="8080" height="780" fill="#1b2563"/>
-
-    </g>
-    </defs>
-    <svg y="770" width="4000" height="1540"><use href="#mug0" transform="matrix(1 0 0 1 -4000 0)" opacity="0.999"/></svg>
-    <svg y="2270" width="4000" height="740"><use href="#mug1" transform="matrix(1 0 0 1 -4000 0)" opacity="0.999"/></svg>
-    <svg y="2970" width="4000" height="740"><use href="#mug2" transform="matrix(1 0 0 1 -4000 0)" opacity="0.999"/></svg>
-    <svg y="3670" width="4000" height="1140"><use href="#mug0" transform="matrix(1 0 0 1 -4000 0)" opacity="0.999"/></svg>
-    <g><rect width="4000" height="770" fill="#f8eed6"/><circle cx="320" cy="250" r="80" fill="#1b2563"/><circle cx="530" cy="250" r="80" fill="#f5a915"/><circle cx="740" cy="250" r="80" fill="#b8172f"/>
-    <g font-family="DejaVu Sans Mono, Menlo, Consolas, monospace" font-size="190" font-weight="bold" fill="#1b2563">
-    <text x="930" y="316">PLAIN · GUARANTEED REAL</text>
-    <text x="930" y="582">ACCIDENTS · SEED 1</text>
-    </g></g>
-    <g transform="translate(0 4770)"><rect width="4000" height="410" fill="#f8eed6"/>
-    <g font-family="DejaVu Sans Mono, Menlo, Consolas, monospace" font-size="125" font-weight="bold" fill="#1b2563">
-    <text x="240" y="225">[1] In went cream, all round.</text>
-    </g></g>
-    </svg>
-
-    """
   with_tool(() => {
     arguments = "- --girth 100 --width 100 --turns 1 --colorway CREAM=Marigold,indigo=indigo"
-    expect run_command(arguments, input: input) == CommandResult { stdout }
+    expect run_command(arguments, input: input) == CommandResult { stdout: recolored_bolt }
   })
 }
 
