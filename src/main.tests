@@ -1,80 +1,19 @@
-// These tests run the real main on a simulated machine.
+// These tests run the real main on a simulated machine. So do those in command/, which has a file
+// for each subject, and uses the helpers here.
 import codec
 import sha256
-import server/scenarios { CommandResult, check_all_or_nothing, read_file, run_command }
+import server/scenarios { CommandResult, read_file, run_command }
 
-const good = "shelve an eggcup called Otto\ntap Otto\nrub indigo\n"
+pub const good = "shelve an eggcup called Otto\ntap Otto\nrub indigo\n"
 
-fn with_tool(scene: fn()) {
+// The machine has a good script, a bad one, and a cloth that was saved earlier.
+pub fn with_tool(scene: fn()) {
   files: [(Str, [u8])] = [("good", good), ("bad", "shelve Otto\ntap Oto\n"), ("old.svg", "old")]
   scenarios.run(main, autostart: false, files: files, scene)
 }
 
 // Enough of an output's hash to hold it to the very same bytes.
-fn digest_of(output: Str) -> Text { codec.hex(sha256.sha256(output)[..8]) }
-
-test "the cloth is printed or saved" with scenarios {
-  with_tool(() => {
-    svg = studio.print_cloth(good, none, Format {})
-    expect run_command("good") == CommandResult { stdout: svg }
-    expect run_command("-", input: good) == CommandResult { stdout: svg }
-    expect run_command("good -o old.svg") == CommandResult {}
-    expect read_file("old.svg") == svg
-    expect run_command("good --seed 9 --turns 2").stdout
-      == studio.print_cloth(good, 9, Format { turns: 2 })
-  })
-}
-
-test "the potter explains a faulty script, and the old cloth is kept" with scenarios {
-  with_tool(() => {
-    stderr = """
-      bad:2:5: The potter rubs her eyes.
-          tap Oto
-              ^
-      "I've looked everywhere for 'Oto'. Did you mean 'Otto'?"
-
-      """
-    expect run_command("bad -o old.svg") == CommandResult { exit_code: 1, stderr }
-    expect read_file("old.svg") == "old"
-  })
-}
-
-test "a title that isn't in straight quotes is refused, on its line" with scenarios {
-  (input, options, line) = each(
-    ("title The Sneeze\nshelve Bo\n", "-o old.svg", 1),
-    ("title A Cold Spoon\nshelve Bo\n", "-o old.svg", 1),
-    ("shelve Bo\ntitle “No#5”\n", "--tile", 2),
-    ("seed 3\nshelve Bo\ntitle Tea\n", "--measure", 3),
-  )
-  with_tool(() => {
-    ran = run_command("- {options}", input: input)
-    expect ran.exit_code == 1 and ran.stdout.is_empty() and read_file("old.svg") == "old"
-    expect ran.stderr.starts_with("-:{line}:") and ran.stderr.contains("straight quotes")
-  })
-}
-
-test "a title in straight quotes may hold curly ones" with scenarios {
-  with_tool(() => {
-    ran = run_command("- --tile", input: "title \"The “Sneeze” #5\"\nshelve Bo\n")
-    expect ran.exit_code == 0 and ran.stdout.contains("<title>The “Sneeze” #5</title>")
-  })
-}
-
-test "a title of twenty hearts wraps after twelve, on the shortest cloth" with scenarios {
-  heart = "\u{2764}\u{fe0f}"
-  input = "title \"{heart.repeat(20)}\"\nshelve a tankard called Bo\nroll Bo\n"
-  lines = """
-    <text x="930" y="316">{heart.repeat(12)}</text>
-    <text x="930" y="582">{heart.repeat(8)} ·</text>
-    <text x="930" y="848">GUARANTEED REAL</text>
-    <text x="930" y="1114">ACCIDENTS · SEED 1</text>
-    """
-  with_tool(() => {
-    ran = run_command("- --turns 1", input: input)
-    expect ran.exit_code == 0 and ran.stdout.contains(lines)
-    expect ran.stdout.contains(`viewBox="0 0 4000 9710"`)
-  })
-}
+pub fn digest_of(output: Str) -> Text { codec.hex(sha256.sha256(output)[..8]) }
 
 test "a wrong command line exits with 2, and a failed save with 3" with scenarios {
   with_tool(() => {
@@ -373,71 +312,5 @@ test "only the last --colorway counts, and one that does nothing leaves the very
   with_tool(() => {
     expect run_command("good --colorway cream=crimson --colorway indigo=indigo")
       == run_command("good")
-  })
-}
-
-test "whatever fails, the saved cloth is the old one or the new one" with scenarios {
-  with_tool(() => check_all_or_nothing("good -o old.svg"))
-}
-
-fn eggcups(count: Int) -> Text {
-  List.filled_by(count, at => "shelve an eggcup called M{at + 1}\n").join("")
-}
-
-// Its 106 lines have 100 mugs, a name of 40 characters, 50 coats on one mug and 100,000 steps.
-const at_every_limit = eggcups(99) + """
-  shelve an eggcup called É{"e".repeat(39)}
-  mishap fuss \{ tap it }
-  repeat 50 \{ paint M1 with a spot }
-  repeat 951 \{ fuss at M1 and M2; rub indigo }
-  when M1 cracks \{ repeat 1000000000 \{ tap } }
-  repeat 0 \{ tap }
-  repeat 43 \{ }
-
-  """
-
-test "a script may reach every limit" with scenarios {
-  set_time_limit(120s)
-  with_tool(() => {
-    expect run_command("- -o tea.svg", input: at_every_limit) == CommandResult {}
-    expect read_file("tea.svg") is some(svg) and svg.ends_with("</svg>\n")
-  })
-}
-
-test "the potter gives the limit that a script passes, and nothing is saved" with scenarios {
-  set_time_limit(120s)
-  (source, line, limit) = each(
-    (eggcups(101), 101, "100 mugs"),
-    ("shelve Otto\nrepeat 200000 \{ tap }\nmishap {"o".repeat(41)} \{ tap }\n", 3, "40 characters"),
-    ("shelve an eggcup called Otto\nrepeat 51 \{\n  paint Otto with a spot\n}\n", 3, "50 coats"),
-    (
-      "shelve Otto\nshelve Pip\nrepeat 100 times \{ roll all }\nrepeat 1 \{\n  roll Pip\n}\n",
-      5,
-      "200 bands",
-    ),
-    ("shelve Otto\nshelve Pip\nrepeat 99999 \{ }\nroll Otto and Pip\n", 4, "100,000 steps"),
-    (at_every_limit + "muffle M1\n", 107, "100,000 steps"),
-  )
-  with_tool(() => {
-    ran = run_command("- -o old.svg", input: source)
-    expect ran.exit_code == 1 and ran.stdout.is_empty()
-    expect ran.stderr.starts_with("-:{line}:") and ran.stderr.contains(limit)
-    expect read_file("old.svg") == "old"
-  })
-}
-
-test "a coat or a band too many is the fault, though a later mug would run out of steps"
-    with scenarios {
-  (lines, limit) = each(
-    (
-      "repeat 50 \{ paint Ann with a spot }\nrepeat 99899 \{ }\npaint all with a spot\n",
-      "50 coats",
-    ),
-    ("repeat 100 \{ roll all }\nrepeat 99699 \{ }\nroll all\n", "200 bands"),
-  )
-  with_tool(() => {
-    ran = run_command("- --measure", input: "shelve Ann\nshelve Bo\n" + lines)
-    expect ran.exit_code == 1 and ran.stdout.is_empty()
-    expect ran.stderr.starts_with("-:5:") and ran.stderr.contains(limit)
   })
 }
