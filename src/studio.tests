@@ -1,12 +1,14 @@
-import codec
-import sha256
 import ./band { Turns }
 import ./palette { Color }
 import ./potter { Trouble, complaint_from }
 
-const three_cups = "shelve eggcup Ann; shelve eggcup Bo; shelve eggcup Cy; paint all with 4 spots\n"
+const three_eggcups =
+  "shelve eggcup Ann; shelve eggcup Bo; shelve eggcup Cy; paint all with 4 spots\n"
 
-fn after(lines: Str) -> Studio { perform(three_cups + lines, 1) }
+fn after(lines: Str) -> Studio { perform(three_eggcups + lines, 1) }
+
+// For the tests in other files, which can't call `perform`.
+pub fn shelf_after(source: [u8]) -> Shelf { perform(source, none).shelf }
 
 // The dyes in one mug, from its oldest cracks to its newest.
 fn Studio.dyes(self, place: Place) -> List<Color?> {
@@ -28,7 +30,7 @@ test "'it' is the mug that was shelved last, and 'all' is those shelved so far" 
 }
 
 test "the same script and seed give the same cloth, and another seed doesn't" (seed: Seed) {
-  source = three_cups + "open window; rub indigo"
+  source = three_eggcups + "open window; rub indigo"
   svg = print_cloth(source, seed, Format { turns: 1 })
   expect svg == print_cloth(source + "\nseed {seed}", none, Format { turns: 1 })
   expect svg == print_cloth(source + "\nseed 5", seed, Format { turns: 1 })
@@ -164,52 +166,9 @@ test "the 201st band ranks with the 51st coat, and steps come first on a tie" {
 }
 
 test "the title, the seed and the story reach the cloth" {
-  svg = print_cloth(three_cups + "title \"Tea\"; tap Cy; rub cream", 9, Format {})
+  svg = print_cloth(three_eggcups + "title \"Tea\"; tap Cy; rub cream", 9, Format {})
   expect svg.contains(">TEA · GUARANTEED REAL ACCIDENTS · SEED 9<")
   expect svg.contains(">[1] Somebody tapped Cy. [2] In went cream, all round.<")
-}
-
-test "a crack is deep where a colorway prints it on its own color" {
-  source = "shelve a marigold eggcup called Pip; tap; rub crimson"
-  colorway = Colorway.read(each("marigold=crimson", "marigold=indigo,crimson=indigo"))
-    else panic("no colorway")
-  svg = print_cloth(source, none, Format { turns: 1 }, colorway)
-  expect svg.count(`<g fill="none"`) == 1
-  expect svg.contains("stroke=\"{colorway.printed_for(:crimson).deep_hex}\"")
-}
-
-test "narrow spirals aren't wiped out by dye that prints like the clay" {
-  (dye, pairs) = each(("indigo", "indigo=indigo"), ("crimson", "crimson=indigo"))
-  source = "shelve an indigo eggcup Pip; paint Pip with 6 cream spirals; tap Pip; rub {dye}"
-  svg = print_cloth(source, none, Format {}, Colorway.read(pairs) else panic("no colorway"))
-  outlines = svg.split_text(`<g fill="none" `).filter(group => group.contains(`stroke-width="52"`))
-  expect not outlines.is_empty()
-  expect outlines.all(group => group.starts_with("stroke=\"{Color.indigo.deep_hex}\""))
-}
-
-const showpieces: [(Str, [u8])] = embed "../showpieces/"
-
-test "every showpiece prints, with cracks on every mug and dye in every crack" {
-  expect showpieces.size == 6
-  for slot in perform(showpieces[each(0..6)].1, none).shelf.slots {
-    crackle = slot.mug.crackle
-    expect crackle.pieces.size > 100 and crackle.dye(crackle.pieces.size - 1) is not none
-  }
-}
-
-// Somebody may have kept a seed for its cloth. If a change is meant to alter the cloth, look at the
-// showpieces again, and put their new digests here.
-test "each showpiece prints the cloth that's on record, byte for byte" {
-  (file, digest) = each(
-    ("bare-bones.mugs", "a4088ef20c4f5c5b"),
-    ("fan-dance.mugs", "66f63091742e9191"),
-    ("first-crack.mugs", "b3c58e422a851f03"),
-    ("market-day.mugs", "e98ac4e219f1c642"),
-    ("night-draft.mugs", "283dd5bbc732abbd"),
-    ("one-sneeze.mugs", "5f2a9ad7b24f7e96"),
-  )
-  (_, source) = showpieces.first_where(showpiece => showpiece.0 == file) else panic("no such file")
-  expect codec.hex(sha256.sha256(print_cloth(source, none, Format {}))[..8]) == digest
 }
 
 // Scraps of script, which make sense in some orders and not in others.
@@ -254,16 +213,4 @@ test "with no roll, a cloth is just as it is with 'roll all' at its end" (
   for format in [Format { turns }, sized] {
     expect print_cloth(source, none, format) == print_cloth(source + "roll all", none, format)
   }
-}
-
-test "a damaged showpiece is read or explained" (which: u8, position: u16, new_byte: u8?) {
-  var source = copy showpieces[Int(which) % showpieces.size].1
-  at = Int(position) % source.size
-  if new_byte is some(byte) { source[at] = byte } else { source.truncate(at) }
-  parsed = script.parse(source) catch complaint {
-    expect potter.explain(complaint, "x", source).starts_with("x:{complaint.spot.line}:")
-    return
-  }
-
-  expect not parsed.blocks.is_empty()
 }
