@@ -68,6 +68,7 @@ fn survey(piece: Piece, dye: Color, ground: Ground, probes: [(Int, Int)], gaps: 
     if (ground.color_at(probe) == dye) != is_on_own {
       is_astride = true
       if aside.abs() <= piece.width / 2 { is_hidden = false }
+      if not is_hidden { break }  // No other probe could change either answer.
     }
   }
 
