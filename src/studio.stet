@@ -92,7 +92,7 @@ fn Studio.see_through(edit self, order: Order, blocks: [List<Order>]) {
       @agenda.push(Task { ..task, next: task.next + 1 })
       @obey(inner, task.it)
     } else {
-      match task.sequel {
+      match take task.sequel {
         :nothing => {}
         :more_rounds(rounds) => @start_repeat(task.block, task.it, rounds)
         :more_mugs(name, first, end) => @start_mishap(task.block, name, first, end)
@@ -109,7 +109,7 @@ fn Studio.start_repeat(edit self, block: Block, it: Place?, rounds: Int) {
 }
 
 // Starts a named mishap at the mug in place `first`. Those after it, up to `end`, wait their turn.
-fn Studio.start_mishap(edit self, block: Block, name: Str, first: Place, end: Place) {
+fn Studio.start_mishap(edit self, block: Block, take name: Text, first: Place, end: Place) {
   @count_step()
   @chronicle.record(:named_mishap(name, first))
   sequel: Sequel = if first + 1 < end { :more_mugs(name, first + 1, end) } else { :nothing }
