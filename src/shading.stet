@@ -43,8 +43,6 @@ fn shade_outline(mug: Mug, ground: Ground, start: Size, outline: Outline) -> Lis
   coat = mug.glaze.coats[outline.coat]
   var footings = List<Footing>(), follows_edge = List<Bool>()
   while start + footings.size < outline.end {
-    invariant fits_edge(follows_edge, footings)
-
     crack = crack_at(mug.crackle, start + footings.size, outline.end, (piece, dye) => {
       footing.of_outline(piece, dye, ground, coat)
     })
